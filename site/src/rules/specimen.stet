@@ -1,0 +1,64 @@
+// What a specimen is, and what makes another one its close cousin.
+
+pub type Kind = shell | beetle | seedpod
+
+pub table Form | kind: Kind {
+  coil         | :shell
+  turret       | :shell
+  scallop      | :shell
+  conch        | :shell
+  tusk         | :shell
+  ladybird     | :beetle
+  stag         | :beetle
+  longhorn     | :beetle
+  weevil       | :beetle
+  scarab       | :beetle
+  bean         | :seedpod
+  poppy        | :seedpod
+  samara       | :seedpod
+  star         | :seedpod
+  acorn        | :seedpod
+}
+
+pub type Hue = red | yellow | green | blue | purple | earth
+pub type Pattern = spots | bands | stripes | zigzags | rings | tiles
+
+// Every form, hue and pattern comes in two varieties, which are alike but can be told apart.
+pub type Variety = first | second
+
+// The specimens of one family differ only in their varieties.
+pub data Family { form: Form, hue: Hue, pattern: Pattern }
+
+pub data Specimen { family: Family, outline: Variety, color: Variety, markings: Variety }
+
+// The one thing that sets a cousin apart.
+pub type Feature = outline | color | markings
+
+pub fn all_families() -> List<Family> {
+  Form.all.flat_map(form => {
+    Hue.all.flat_map(hue => Pattern.all.map(pattern => Family { form, hue, pattern }))
+  })
+}
+
+table other(variety: Variety) -> Variety {
+  :first  => :second
+  :second => :first
+}
+
+pub fn Specimen.cousin(self, feature: Feature) -> Specimen {
+  claim result.family == @family
+  claim (result.outline != @outline) == (feature == :outline)
+  claim (result.color != @color) == (feature == :color)
+  claim (result.markings != @markings) == (feature == :markings)
+
+  match feature {
+    :outline => Specimen { ..self, outline: other(@outline) }
+    :color => Specimen { ..self, color: other(@color) }
+    :markings => Specimen { ..self, markings: other(@markings) }
+  }
+}
+
+// Each of a pair is the other's cousin, so neither can be recognized as the altered one.
+pub proof fn cousins_are_mutual(specimen: Specimen, feature: Feature) {
+  claim specimen.cousin(feature).cousin(feature) == specimen
+}
