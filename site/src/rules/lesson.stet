@@ -1,0 +1,85 @@
+// A lesson's slides. The type's claims are the rules of the quiz, so no scheduler can break them.
+import ./question { Band, Gap, Question, Side }
+import ./specimen { Family, Feature, Specimen }
+
+pub type Slide = study(Specimen) | quiz(Question)
+
+// The specimen that a slide teaches or asks about.
+pub fn Slide.subject(self) -> Specimen {
+  match self {
+    :study(specimen) => specimen
+    :quiz(question) => question.specimen
+  }
+}
+
+pub fn Slide.asks_in(self, band: Band) -> Bool {
+  self is :quiz(question) and question.band() == band
+}
+
+spec fn tests(slide: Slide, specimen: Specimen) -> Bool {
+  slide is :quiz(question) and question.specimen == specimen
+}
+
+spec fn shows(slide: Slide, specimen: Specimen) -> Bool {
+  match slide {
+    :study(studied) => studied == specimen
+    :quiz(question) => question.shown_on(:left) == specimen or question.shown_on(:right) == specimen
+  }
+}
+
+pub type Lesson { pub readonly slides: List<Slide> }
+  // A question's specimen was studied with exactly `gap` slides in between.
+  claim every at in 0..@slides.size {
+    if @slides[at] is :quiz(question) {
+      question.gap < at and @slides[at - question.gap - 1] == :study(question.specimen)
+    }
+  }
+  // Those two are the only slides on which anything from that family appears.
+  claim every later in 0..@slides.size {
+    every earlier in 0..later {
+      if @slides[earlier].subject().family == @slides[later].subject().family {
+        @slides[later] is :quiz(question) and question.gap == later - earlier - 1
+      }
+    }
+  }
+
+// These are the rules in the specification's words, for any question and any other slide.
+pub proof fn keeps_the_rules(lesson: Lesson, question: Question, at: Int, other: Int) {
+  require 0 <= at < lesson.slides.size and lesson.slides[at] == :quiz(question)
+  require 0 <= other < lesson.slides.size and other != at
+  claim not tests(lesson.slides[other], question.specimen)
+  claim not shows(lesson.slides[other], question.cousin())
+  claim shows(lesson.slides[other], question.specimen) == (at - other - 1 == question.gap)
+}
+
+pub fn Lesson.new() -> Lesson { Lesson { slides: [] } }
+
+pub fn Lesson.has_shown(self, family: Family) -> Bool {
+  @slides.any(slide => slide.subject().family == family)
+}
+
+pub fn Lesson.study(edit self, specimen: Specimen) {
+  require not @has_shown(specimen.family)
+  claim @slides == old @slides + [:study(specimen)]
+
+  @slides.push(:study(specimen))
+}
+
+// Whether the next slide could test a specimen across this gap.
+pub fn Lesson.can_ask(self, gap: Gap) -> Bool {
+  at = @slides.size - gap - 1
+  at >= 0
+    and @slides[at] is :study(specimen)
+    and @slides[at + 1..].all(slide => slide.subject().family != specimen.family)
+}
+
+pub fn Lesson.ask(edit self, gap: Gap, feature: Feature, side: Side) {
+  require @can_ask(gap)
+
+  specimen = @slides[@slides.size - gap - 1].subject()
+  @slides.push(:quiz(Question { specimen, feature, gap, side }))
+}
+
+pub fn Lesson.asked_in(self, band: Band) -> Int { @slides.count(slide => slide.asks_in(band)) }
+
+pub fn Lesson.question_count(self) -> Int { @slides.count(slide => slide is :quiz(_)) }
