@@ -1,5 +1,5 @@
 // A lesson's slides. The type's claims are the rules of the quiz, so no scheduler can break them.
-import ./question { Band, Gap, Question, Side }
+import ./question { Band, Gap, Question, Side, band_of }
 import ./specimen { Family, Feature, Specimen }
 
 pub type Slide = study(Specimen) | quiz(Question)
@@ -27,6 +27,14 @@ spec fn shows(slide: Slide, specimen: Specimen) -> Bool {
   }
 }
 
+spec fn is_even(slides: [Slide]) -> Bool {
+  every band: Band {
+    every other: Band {
+      slides.count(slide => slide.asks_in(band)) <= slides.count(slide => slide.asks_in(other)) + 1
+    }
+  }
+}
+
 pub type Lesson { pub readonly slides: List<Slide> }
   // A question's specimen was studied with exactly `gap` slides in between.
   claim every at in 0..@slides.size {
@@ -42,6 +50,8 @@ pub type Lesson { pub readonly slides: List<Slide> }
       }
     }
   }
+  // At no point is one band of gaps more than one question ahead of another.
+  claim every end in 0..=@slides.size { is_even(@slides[..end]) }
 
 // These are the rules in the specification's words, for any question and any other slide.
 pub proof fn keeps_the_rules(lesson: Lesson, question: Question, at: Int, other: Int) {
@@ -59,7 +69,7 @@ pub fn Lesson.has_shown(self, family: Family) -> Bool {
 }
 
 pub fn Lesson.study(edit self, specimen: Specimen) {
-  require not @has_shown(specimen.family)
+  proved require not @has_shown(specimen.family)
   claim @slides == old @slides + [:study(specimen)]
 
   @slides.push(:study(specimen))
@@ -73,8 +83,13 @@ pub fn Lesson.can_ask(self, gap: Gap) -> Bool {
     and @slides[at + 1..].all(slide => slide.subject().family != specimen.family)
 }
 
+// A band is due when no other has had fewer questions.
+pub fn Lesson.is_due(self, band: Band) -> Bool {
+  Band.all.all(other => @asked_in(band) <= @asked_in(other))
+}
+
 pub fn Lesson.ask(edit self, gap: Gap, feature: Feature, side: Side) {
-  require @can_ask(gap)
+  proved require @can_ask(gap) and @is_due(band_of(gap))
 
   specimen = @slides[@slides.size - gap - 1].subject()
   @slides.push(:quiz(Question { specimen, feature, gap, side }))

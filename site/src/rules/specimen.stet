@@ -34,12 +34,6 @@ pub data Specimen { family: Family, outline: Variety, color: Variety, markings: 
 // The one thing that sets a cousin apart.
 pub type Feature = outline | color | markings
 
-pub fn all_families() -> List<Family> {
-  Form.all.flat_map(form => {
-    Hue.all.flat_map(hue => Pattern.all.map(pattern => Family { form, hue, pattern }))
-  })
-}
-
 table other(variety: Variety) -> Variety {
   :first  => :second
   :second => :first

@@ -1,7 +1,4 @@
-test "there are 540 different families, a third of them of each kind" {
-  families = all_families()
-  expect families.size == 540 and Set.of(families).size == 540
-  for kind in Kind.all {
-    expect families.count(family => family.form.kind == kind) == 180
-  }
+test "there are 540 families, a third of them of each kind" {
+  expect Form.all.size * Hue.all.size * Pattern.all.size == 540
+  for kind in Kind.all { expect Form.all.count(form => form.kind == kind) == 5 }
 }
