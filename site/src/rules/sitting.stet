@@ -1,0 +1,80 @@
+// One player's way through a lesson, and the answers that it records.
+import ./lesson { Lesson, Slide }
+import ./question { Question, Side }
+
+// `position` counts the slides that came before the question.
+pub data Answer { key position: Size, question: Question, picked: Side }
+
+pub fn Answer.is_right(self) -> Bool {
+  claim result == (@question.shown_on(@picked) == @question.specimen)
+
+  @picked == @question.side
+}
+
+// The position of the slide on which the specimen was studied.
+pub fn Answer.studied_at(self) -> Int { @position - @question.gap - 1 }
+
+pub type Sitting {
+  pub readonly lesson: Lesson,
+  pub readonly position: Size,
+  pub readonly answers: List<Answer>,
+}
+  claim @position < @lesson.slides.size
+  // An answer records the question that was on the screen, and its gap leads back to the study.
+  claim every answer in @answers {
+    0 <= answer.studied_at() < answer.position <= @position
+      and @lesson.slides[answer.position] == :quiz(answer.question)
+      and @lesson.slides[answer.studied_at()] == :study(answer.question.specimen)
+  }
+  // No question is answered twice.
+  claim every later in 0..@answers.size {
+    every earlier in 0..later { @answers[earlier].position < @answers[later].position }
+  }
+  // No question is skipped.
+  claim every passed in 0..@position {
+    if @lesson.slides[passed] is :quiz(_) {
+      any answer in @answers { answer.position == passed }
+    }
+  }
+
+pub fn Sitting.new(take lesson: Lesson) -> Sitting {
+  require not lesson.slides.is_empty()
+  claim result.position == 0 and result.answers.is_empty()
+
+  Sitting { lesson, position: 0, answers: [] }
+}
+
+pub fn Sitting.slide(self) -> Slide { @lesson.slides[@position] }
+
+// The answer that was given to the slide on the screen.
+pub fn Sitting.current_answer(self) -> Answer? {
+  last = try @answers.last()
+  if last.position == @position { last } else { none }
+}
+
+pub fn Sitting.awaits_answer(self) -> Bool { @slide() is :quiz(_) and @current_answer() is none }
+
+// Only the first pick counts, and only while a question is on the screen.
+pub fn Sitting.pick(edit self, side: Side) {
+  claim @position == old @position and @lesson == old @lesson
+  claim if old @awaits_answer() {
+    @current_answer()?.picked == side and @answers[..@answers.size - 1] == old @answers
+  } else {
+    @answers == old @answers
+  }
+
+  if @slide() is :quiz(question) and @current_answer() is none {
+    @answers.push(Answer { position: @position, question, picked: side })
+  }
+}
+
+pub fn Sitting.is_on_last_slide(self) -> Bool { @position == @lesson.slides.size - 1 }
+
+// Slides are never skipped or repeated, since that would make a recorded gap untrue.
+pub fn Sitting.advance(edit self) {
+  spec stays = old @awaits_answer() or old @is_on_last_slide()
+  claim @position == old @position + (if stays { 0 } else { 1 })
+  claim @answers == old @answers and @lesson == old @lesson
+
+  if not @awaits_answer() and not @is_on_last_slide() { @position += 1 }
+}
