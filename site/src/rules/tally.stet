@@ -1,0 +1,25 @@
+// A count of right answers, and how far it can be trusted.
+import ./sitting { Answer }
+
+pub data Tally { right: Size, asked: Size } where right <= asked
+
+pub fn tally(answers: [Answer]) -> Tally {
+  claim result.asked == answers.size
+  claim result.right == answers.count(answer => answer.picked == answer.question.side)
+
+  Tally { right: answers.count(answer => answer.is_right()), asked: answers.size }
+}
+
+// This is from 0 to 1, and is 0 if nothing was asked.
+pub fn Tally.accuracy(self) -> F64 { F64(@right) / F64(max(@asked, 1)) }
+
+pub fn Tally.percent(self) -> Int { (100.0 * @accuracy()).round().to_int_clamped(0, 100) }
+
+// Wilson's 80% interval for the accuracy, which stays sensible for a handful of answers.
+pub fn Tally.likely_range(self) -> (F64, F64) {
+  z = 1.2816
+  total = F64(@asked) + z * z
+  center = (F64(@right) + z * z / 2.0) / total
+  margin = z * (F64(@right) * (1.0 - @accuracy()) + z * z / 4.0).sqrt() / total
+  (center - margin, center + margin)
+}

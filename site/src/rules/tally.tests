@@ -1,0 +1,13 @@
+expect Tally { right: 2, asked: 3 }.percent() == 67
+expect Tally { right: 0, asked: 0 }.percent() == 0
+
+test "the likely range is Wilson's 80% interval" {
+  (low, high) = Tally { right: 5, asked: 6 }.likely_range()
+  expect low.is_near(0.575, 0.001) and high.is_near(0.949, 0.001)
+}
+
+test "the likely range holds the accuracy, and stays between 0 and 1" (right: u8, wrong: u8) {
+  score = Tally { right, asked: Int(right) + wrong }
+  (low, high) = score.likely_range()
+  expect 0.0 <= low.round_to(9) <= score.accuracy() <= high.round_to(9) <= 1.0
+}
