@@ -29,8 +29,12 @@ pub fn about(answers: [Answer], feature: Feature) -> List<Answer> {
 // Three in four is halfway between knowing and guessing.
 fn is_weak(score: Tally) -> Bool { 4 * score.right < 3 * score.asked }
 
-// The first band that's weak both by itself and together with the longer ones. The second condition
-// keeps one early slip from counting as forgetting.
+fn between(answers: [Answer], first: Band, last: Band) -> List<Answer> {
+  answers.filter(answer => first.shortest <= answer.question.gap <= last.longest)
+}
+
+// The first band whose score is weak, and stays weak as each longer band is added to it. So a slip
+// that the next bands make up for doesn't count as forgetting.
 pub fn fades_in(answers: [Answer], feature: Feature) -> Band? {
   // A feature that was never missed is never said to have faded.
   claim if result is not none {
@@ -39,8 +43,8 @@ pub fn fades_in(answers: [Answer], feature: Feature) -> Band? {
 
   own = about(answers, feature)
   for band in Band.all {
-    from_here = own.filter(answer => answer.question.gap >= band.shortest)
-    if is_weak(tally(from_here)) and is_weak(reading(own, band).score) { return band }
+    onward = Band.all.filter(last => last.shortest >= band.shortest)
+    if onward.all(last => is_weak(tally(between(own, band, last)))) { return band }
   }
 
   none

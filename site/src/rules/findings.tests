@@ -37,3 +37,7 @@ test "the thirds of a lesson follow the order of its questions" {
   answers = marked(:color, [9, 0, 3, 20, 1, 4], "yyynnn")
   expect Third.all.map(third => tally(third_of(answers, third)).right) == [2, 1, 0]
 }
+
+test "an early slip doesn't bring forward a feature that faded late" {
+  expect fades_in(marked(:color, gaps, "nyyyyynn"), :color) == Band.distant
+}
