@@ -1,0 +1,23 @@
+import ../art/colors { coat_color }
+import ../art/drawing { draw }
+import ../rules/specimen { Specimen }
+
+pub view Picture(specimen: Specimen) {
+  live drawing = draw(specimen)
+
+  (center, reach) = (@drawing.center, @drawing.reach)
+
+  <svg
+    class="picture"
+    viewBox="{-reach} {-reach} {2 * reach} {2 * reach}"
+    role="img"
+    aria-label="A {specimen.family.form.kind.name}"
+    style.--coat={coat_color(specimen.family.hue, specimen.color)}
+  >
+    <g transform="rotate({@drawing.tilt}) translate({-center.x} {-center.y})">
+      for index, layer in @drawing.layers key index {
+        <path class="ink-{layer.ink.name}" d={layer.path}/>
+      }
+    </g>
+  </svg>
+}
