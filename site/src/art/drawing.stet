@@ -1,7 +1,9 @@
 // Turns a specimen into layers of SVG paths, in the manner of a hand-colored engraving.
 import ../rules/specimen { Family, Form, Specimen, Variety }
+import ./beetles
 import ./geometry { Point, closed_path, open_path, point }
 import ./part { Part }
+import ./seedpods
 import ./shells
 import ./surface { Surface }
 
@@ -25,7 +27,17 @@ fn parts_of(form: Form, variety: Variety) -> List<Part> {
     :turret => shells.turret(variety)
     :scallop => shells.scallop(variety)
     :conch => shells.conch(variety)
-    else => shells.tusk(variety)
+    :tusk => shells.tusk(variety)
+    :ladybird => beetles.ladybird(variety)
+    :stag => beetles.stag(variety)
+    :longhorn => beetles.longhorn(variety)
+    :weevil => beetles.weevil(variety)
+    :scarab => beetles.scarab(variety)
+    :bean => seedpods.bean(variety)
+    :poppy => seedpods.poppy(variety)
+    :samara => seedpods.samara(variety)
+    :star => seedpods.star(variety)
+    :acorn => seedpods.acorn(variety)
   }
 }
 

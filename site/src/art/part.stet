@@ -8,3 +8,6 @@ pub type Part =
   | horn(Surface)  // It's dark brown, like a leg or a stalk.
   | lip(Surface)   // It's ivory.
   | line(List<Point>)
+
+// Calls `build` with -1 for the left and 1 for the right.
+pub fn on_both_sides(build: fn(F64) -> List<Part>) -> List<Part> { build(-1) + build(1) }
