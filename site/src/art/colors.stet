@@ -15,3 +15,10 @@ pub table coat_color(hue: Hue, variety: Variety) -> Literal {
   :earth  | :first  => "#dcc09a"
   :earth  | :second => "#b57c52"
 }
+
+// Both varieties of a hue have the same markings, so a cousin in color differs in just one way.
+pub table markings_color(hue: Hue) -> Literal {
+  :red or :blue or :purple => "#fff1d0"
+  :yellow or :earth        => "#4a2a1c"
+  :green                   => "#173a2c"
+}

@@ -2,13 +2,14 @@
 import ../rules/specimen { Family, Form, Specimen, Variety }
 import ./beetles
 import ./geometry { Point, closed_path, open_path, point }
+import ./markings { markings_path }
 import ./part { Part }
 import ./seedpods
 import ./shells
 import ./surface { Surface }
 
 // Each is a class in picture.css.
-pub type Ink = coat | trim | horn | lip | shadow | shine | contour | line
+pub type Ink = coat | markings | trim | horn | lip | shadow | shine | contour | line
 
 pub data Layer { ink: Ink, path: Text }
 
@@ -18,7 +19,8 @@ pub data Drawing { layers: List<Layer>, center: Point, reach: F64, tilt: Int }
 pub fn draw(specimen: Specimen) -> Drawing {
   parts = parts_of(specimen.family.form, specimen.outline)
   (center, reach) = frame(parts.flat_map(edge_of))
-  Drawing { layers: parts.flat_map(paint), center, reach, tilt: tilt_of(specimen.family) }
+  layers = parts.flat_map(part => paint(part, specimen))
+  Drawing { layers, center, reach, tilt: tilt_of(specimen.family) }
 }
 
 fn parts_of(form: Form, variety: Variety) -> List<Part> {
@@ -66,9 +68,12 @@ fn frame(points: [Point]) -> (Point, F64) {
   (center, reach + 2)
 }
 
-fn paint(part: Part) -> List<Layer> {
+fn paint(part: Part, specimen: Specimen) -> List<Layer> {
   match part {
-    :body(surface) => [wash(:coat, surface)] + shading(surface)
+    :body(surface) => {
+      path = markings_path(surface, specimen.family.pattern, specimen.markings)
+      [wash(:coat, surface), Layer { ink: :markings, path }] + shading(surface)
+    }
     :trim(surface) => [wash(:trim, surface)] + shading(surface)
     :lip(surface) => [wash(:lip, surface), wash(:contour, surface)]
     :horn(surface) => [wash(:horn, surface)]

@@ -1,7 +1,5 @@
 // Points, and the SVG paths that join them. As in SVG, y grows downward.
 
-pub const pi = 3.141592653589793
-
 pub data Point { x: F64, y: F64 }
 
 pub fn point(x: F64, y: F64) -> Point { Point { x, y } }

@@ -88,3 +88,19 @@ pub fn Surface.outline(self) -> List<Point> { @strip(0.0, 1.0) }
 pub fn Surface.starts_in_light(self) -> Bool {
   @ribs.sum(rib => rib.across.x + rib.across.y) >= 0.0
 }
+
+// The columns and rows that divide the surface into roughly square cells of about this size.
+pub fn Surface.grid(self, cell_size: F64) -> (Int, Int) {
+  var length = 0.0, widest = 0.0
+  for index in 1..@ribs.size {
+    length += @ribs[index].at(0).minus(@ribs[index - 1].at(0)).length()
+    widest = max(widest, 2 * @ribs[index].across.length())
+  }
+
+  columns = (widest / cell_size).round().to_int_clamped(2)
+  mean_width = @ribs.sum(rib => 2 * rib.across.length()) / F64(@ribs.size)
+
+  // The cells that face the eye look wider than those at the edges.
+  facing_width = 1.4 * mean_width / F64(columns)
+  (columns, (length / facing_width).round().to_int_clamped(1))
+}

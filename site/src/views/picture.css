@@ -8,6 +8,7 @@
 }
 
 .ink-coat { fill: var(--coat); }
+.ink-markings { fill: var(--markings); fill-rule: evenodd; }
 .ink-trim { fill: color-mix(in oklab, var(--coat) 72%, #2d2018); }
 .ink-horn { fill: #4d382a; stroke: #2d2018; stroke-width: 0.9; }
 .ink-lip { fill: #fbecd4; }

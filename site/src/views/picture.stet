@@ -1,4 +1,4 @@
-import ../art/colors { coat_color }
+import ../art/colors { coat_color, markings_color }
 import ../art/drawing { draw }
 import ../rules/specimen { Specimen }
 
@@ -13,6 +13,7 @@ pub view Picture(specimen: Specimen) {
     role="img"
     aria-label="A {specimen.family.form.kind.name}"
     style.--coat={coat_color(specimen.family.hue, specimen.color)}
+    style.--markings={markings_color(specimen.family.hue)}
   >
     <g transform="rotate({@drawing.tilt}) translate({-center.x} {-center.y})">
       for index, layer in @drawing.layers key index {
