@@ -1,6 +1,7 @@
 import ../art/colors { coat_color, markings_color }
 import ../art/drawing { draw }
 import ../rules/specimen { Specimen }
+import ../words/names { describe }
 
 pub view Picture(specimen: Specimen) {
   live drawing = draw(specimen)
@@ -11,7 +12,7 @@ pub view Picture(specimen: Specimen) {
     class="picture"
     viewBox="{-reach} {-reach} {2 * reach} {2 * reach}"
     role="img"
-    aria-label="A {specimen.family.form.kind.name}"
+    aria-label={describe(specimen)}
     style.--coat={coat_color(specimen.family.hue, specimen.color)}
     style.--markings={markings_color(specimen.family.hue)}
   >
