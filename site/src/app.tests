@@ -41,3 +41,16 @@ test "a wrong pick is marked, and can't be taken back" {
   expect tab.name_of(css(".pips")) == "1 of 24 questions answered"
   expect tab.count(css(".pips .wrong")) == 1 and tab.count(css(".pips .right")) == 0
 }
+
+test "the teacher's feedback gives the gap that the pupil counted" {
+  var pupil = begin()
+  for number in 0..8 {
+    pupil.answer((gap, _) => gap < 6)
+    note = pupil.notes[number]
+    verdict = if note.is_right { "Right" } else { "Missed" }
+    between = if note.gap == 0 { "nothing" } else { "{note.gap} slide" }
+    expect pupil.tab.has_text(css(".speech"), "{verdict}, with {between}")
+    expect pupil.tab.has_text(css(".speech"), "The clue was its {note.feature}")
+    wait(2s)
+  }
+}

@@ -16,7 +16,7 @@ header {
   gap: 0.5rem;
 }
 
-h1 { font-size: 1.1rem; font-weight: normal; color: var(--chalk-soft); }
+h1 { margin: 0; font-size: 1.1rem; font-weight: normal; color: var(--chalk-soft); }
 
 .pips { display: flex; flex-wrap: wrap; justify-content: center; gap: clamp(3px, 0.6vw, 7px); }
 .pips span { width: 10px; height: 10px; border: 1.5px solid var(--chalk-faint); border-radius: 50%; }

@@ -1,7 +1,9 @@
 // The screen on which a lesson is given.
 import ../rules/sitting { Sitting }
 import ../school
+import ../words/patter { remark }
 import ./slides { QuizSlide, StudySlide }
+import ./teacher { Teacher }
 
 pub view Classroom(sitting: Sitting) {
   <main class="classroom">
@@ -9,6 +11,7 @@ pub view Classroom(sitting: Sitting) {
       <h1>"Slide {sitting.position + 1}"</h1>
       <Progress sitting={sitting}/>
     </header>
+    <Teacher remark={remark(sitting)}/>
     <section class="stage">
       match sitting.slide() {
         :study(specimen) => <StudySlide key={sitting.position} specimen={specimen}/>

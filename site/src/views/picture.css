@@ -13,6 +13,6 @@
 .ink-horn { fill: #4d382a; stroke: #2d2018; stroke-width: 0.9; }
 .ink-lip { fill: #fbecd4; }
 .ink-shadow { fill: #2a1420; fill-opacity: 0.11; }
-.ink-shine { fill: #fffbe9; fill-opacity: 0.17; }
-.ink-contour { fill: none; stroke: #2d2018; stroke-width: 1.1; }
+.ink-shine { fill: #fffbe9; fill-opacity: 0.12; }
+.ink-contour { fill: none; stroke: #2d2018; stroke-width: 0.85; }
 .ink-line { fill: none; stroke: #2d2018; stroke-width: 1.3; }
