@@ -31,6 +31,13 @@ body {
   color: var(--chalk);
 }
 
+main:focus-visible { outline: none; }
+
+/* These are the buttons that sit on the blackboard. */
+button.chalk { border: 1px solid var(--chalk-faint); background: none; color: var(--chalk); box-shadow: none; }
+button.chalk:hover { background: rgb(255 255 255 / 0.1); }
+button.chalk:focus-visible { outline-color: var(--chalk); }
+
 @media (prefers-reduced-motion: reduce) {
   *, ::before, ::after { animation: none !important; transition: none !important; }
 }

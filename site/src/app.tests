@@ -54,3 +54,59 @@ test "the teacher's feedback gives the gap that the pupil counted" {
     wait(2s)
   }
 }
+
+test "the arrow keys answer, but not during study, in a pause or when they're held down" {
+  var pupil = begin()
+  tab = pupil.tab
+  tab.key_down("left")
+  pupil.study_until_asked()
+  tab.key_repeat("left")
+  tab.key_up("left")
+  tab.press("p")
+  tab.press("right")
+  tab.press("p")
+  expect tab.name_of(css(".pips")) == "0 of 24 questions answered"
+
+  for _ in 0..6 {
+    pupil.study_until_asked()
+    tab.press(pupil.decide((_, _) => true))
+    wait(2s)
+  }
+
+  expect tab.count(css(".pips .right")) == 6
+}
+
+test "a pause hides the specimen, and gives it no more time and no less" {
+  tab = begin().tab
+  wait(2s)
+  tab.click("Pause")
+  wait(1h)
+  expect tab.count(css(".picture")) == 0
+  tab.click("Resume")
+  wait(900ms)
+  expect tab.is_visible("Slide 1") and tab.count(css(".picture")) == 1
+  wait(100ms)
+  expect tab.is_visible("Slide 2")
+}
+
+test "no slides go by while the tab is hidden" {
+  tab = begin().tab
+  tab.hide()
+  wait(1m)
+  tab.show()
+  tab.click("Resume")
+  expect tab.is_visible("Slide 1")
+}
+
+test "a lesson that's left is dropped, and the next one starts afresh" {
+  var pupil = begin()
+  tab = pupil.tab
+  pupil.answer((_, _) => true)
+  wait(1s)
+  tab.click("Pause")
+  tab.click("Leave the lesson")
+  tab.click("Begin the lesson")
+  wait(2900ms)
+  expect tab.is_visible("Slide 1") and tab.name_of(css(".pips")) == "0 of 24 questions answered"
+  expect tab.name_of(css(".picture")) != pupil.slides[0][0]
+}

@@ -11,21 +11,39 @@ const tick = 100ms
 
 pub var length = Length.standard
 pub var sitting: Sitting? = none
+pub var is_paused = false
 var time_on_slide = 0s
 
 pub live study_percent = 100 * @time_on_slide.ms() / study_time.ms()
 
 pub fn begin() {
   @sitting = Sitting(weave(@length, Random.below(1 << 48)))
+  @is_paused = false
   @time_on_slide = 0s
 }
 
 pub fn pick(side: Side) {
+  if @is_paused { return }
   if edit @sitting is some(sitting) { sitting.pick(side) }
 }
 
+pub fn pause() { @is_paused = true }
+
+pub fn resume() { @is_paused = false }
+
+// Part of a lesson isn't balanced, so it gets no report card.
+pub fn leave() { @sitting = none }
+
+// A slide that went by unseen would still be counted in a gap, and could still be asked about.
+task pause_when_hidden {
+  loop {
+    await Window.wait_for(["visibilitychange"])
+    if not Window.is_visible() { pause() }
+  }
+}
+
 task run_clock {
-  run while @sitting is some(current) and not current.awaits_answer()
+  run while not @is_paused and @sitting is some(current) and not current.awaits_answer()
 
   loop {
     await sleep(tick)

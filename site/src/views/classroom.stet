@@ -1,28 +1,72 @@
 // The screen on which a lesson is given.
+import icons { Icon }
+import widgets/dialog
+import widgets/shortcuts { Command }
 import ../rules/sitting { Sitting }
 import ../school
 import ../words/patter { remark }
 import ./slides { QuizSlide, StudySlide }
 import ./teacher { Teacher }
 
+type Shortcut = pick_left | pick_right | pause
+
+const commands: List<Command<Shortcut>> = [
+  Command { id: Shortcut.pick_left, label: "Pick the left one", keys: "left" },
+  Command { id: Shortcut.pick_right, label: "Pick the right one", keys: "right" },
+  Command { id: Shortcut.pause, label: "Pause or resume", keys: "p" },
+]
+
 pub view Classroom(sitting: Sitting) {
-  <main class="classroom">
+  var listener = shortcuts.Listener()
+
+  fn press(key: KeyEvent) {
+    // A key that's still held from one question mustn't answer the next.
+    if key.repeat { return }
+
+    shortcut = @listener.press(key, commands) else return
+    match shortcut {
+      :pick_left => school.pick(:left)
+      :pick_right => school.pick(:right)
+      :pause => if school.is_paused { school.resume() } else { school.pause() }
+    }
+  }
+
+  <main class="classroom" tabindex="-1" autofocus on.keydown={press(event)}>
     <header>
       <h1>"Slide {sitting.position + 1}"</h1>
       <Progress sitting={sitting}/>
+      <button class="chalk small" on.click={school.pause()}>
+        <Icon name={icons.pause}/>"Pause"
+      </button>
     </header>
     <Teacher remark={remark(sitting)}/>
     <section class="stage">
-      match sitting.slide() {
-        :study(specimen) => <StudySlide key={sitting.position} specimen={specimen}/>
-        :quiz(question) => <QuizSlide
-          key={sitting.position}
-          question={question}
-          picked={sitting.current_answer()?.picked}
-        />
-      }
+      // A pause hides the slide, so that it gives no more time to study.
+      if not school.is_paused { <CurrentSlide key={sitting.position} sitting={sitting}/> }
     </section>
+    if school.is_paused {
+      <dialog.Dialog aria-label="Paused" on.close={school.resume()} on.keydown={press(event)}>
+        <PauseNotice/>
+      </dialog.Dialog>
+    }
   </main>
+}
+
+view CurrentSlide(sitting: Sitting) {
+  match sitting.slide() {
+    :study(specimen) => <StudySlide specimen={specimen}/>
+    :quiz(question) => <QuizSlide question={question} picked={sitting.current_answer()?.picked}/>
+  }
+}
+
+view PauseNotice() {
+  <h2>"The lesson is paused"</h2>
+  <p>"Your forgetting isn't, so don't be long. If you leave, this lesson gets no report card."</p>
+  <shortcuts.Sheet class="wide-only" commands={commands}/>
+  <footer>
+    <button on.click={school.leave()}>"Leave the lesson"</button>
+    <button class="primary" autofocus on.click={school.resume()}>"Resume"</button>
+  </footer>
 }
 
 // This counts questions, since the number of slides that are left would give the last one away.

@@ -45,6 +45,9 @@ view Choice(question: Question, side: Side, picked: Side?) {
         "Its cousin"
       } else {
         "This one"
+        <kbd class="wide-only">
+          if side == :left { "←" } else { "→" }
+        </kbd>
       }
     </span>
   </button>
