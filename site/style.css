@@ -32,11 +32,16 @@ body {
 }
 
 main:focus-visible { outline: none; }
+dialog { background: var(--paper); }
 
 /* These are the buttons that sit on the blackboard. */
 button.chalk { border: 1px solid var(--chalk-faint); background: none; color: var(--chalk); box-shadow: none; }
 button.chalk:hover { background: rgb(255 255 255 / 0.1); }
-button.chalk:focus-visible { outline-color: var(--chalk); }
+button.gold { min-height: 3.1rem; padding-inline: 1.5rem; border: 0; background: var(--gold); color: var(--ink); font-size: 1.2rem; font-weight: bold; }
+button.gold:hover { background: #f5cd6b; }
+button:is(.chalk, .gold):focus-visible { outline-color: var(--chalk); }
+
+.kicker { margin: 0; font-size: 0.8rem; letter-spacing: 0.18em; text-transform: uppercase; }
 
 @media (prefers-reduced-motion: reduce) {
   *, ::before, ::after { animation: none !important; transition: none !important; }

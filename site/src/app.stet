@@ -1,10 +1,7 @@
 import ./school
 import ./views/classroom { Classroom }
+import ./views/welcome { Welcome }
 
 view Page() {
-  if school.sitting is some(sitting) {
-    <Classroom sitting={sitting}/>
-  } else {
-    <button on.click={school.begin()}>"Begin the lesson"</button>
-  }
+  if school.sitting is some(sitting) { <Classroom sitting={sitting}/> } else { <Welcome/> }
 }

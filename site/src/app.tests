@@ -110,3 +110,11 @@ test "a lesson that's left is dropped, and the next one starts afresh" {
   expect tab.is_visible("Slide 1") and tab.name_of(css(".pips")) == "0 of 24 questions answered"
   expect tab.name_of(css(".picture")) != pupil.slides[0][0]
 }
+
+test "a lesson has as many questions as were chosen" {
+  questions = each(12, 36)
+  tab = open_tab("/")
+  tab.click(css("strong", text: "{questions} questions"))
+  tab.click("Begin the lesson")
+  expect tab.name_of(css(".pips")) == "0 of {questions} questions answered"
+}

@@ -16,6 +16,8 @@ var time_on_slide = 0s
 
 pub live study_percent = 100 * @time_on_slide.ms() / study_time.ms()
 
+pub fn choose(chosen: Length) { @length = chosen }
+
 pub fn begin() {
   @sitting = Sitting(weave(@length, Random.below(1 << 48)))
   @is_paused = false

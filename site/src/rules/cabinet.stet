@@ -4,7 +4,7 @@ import ./lesson { Lesson }
 import ./specimen { Family, Form, Hue, Pattern, Specimen, Variety }
 
 // The more families that are compared, the less the specimens of a lesson resemble each other.
-const candidate_count = 24
+const candidate_count = 36
 
 pub fn one_of<T: Copy>(choices: [T], edit rng: Rng) -> T {
   require not choices.is_empty()

@@ -1,6 +1,6 @@
 // A lesson's slides. The type's claims are the rules of the quiz, so no scheduler can break them.
 import ./question { Band, Gap, Question, Side, band_of }
-import ./specimen { Family, Feature, Specimen }
+import ./specimen { Family, Feature, Specimen, on_display }
 
 pub type Slide = study(Specimen) | quiz(Question)
 
@@ -50,6 +50,10 @@ pub type Lesson { pub readonly slides: List<Slide> }
       }
     }
   }
+  // Nothing from the first screen appears, since the player has already seen it there.
+  claim every slide in @slides {
+    every exhibit in on_display { exhibit.family != slide.subject().family }
+  }
   // At no point is one band of gaps more than one question ahead of another.
   claim every end in 0..=@slides.size { is_even(@slides[..end]) }
 
@@ -59,13 +63,15 @@ pub proof fn keeps_the_rules(lesson: Lesson, question: Question, at: Int, other:
   require 0 <= other < lesson.slides.size and other != at
   claim not tests(lesson.slides[other], question.specimen)
   claim not shows(lesson.slides[other], question.cousin())
+  claim not on_display.has(question.cousin())
   claim shows(lesson.slides[other], question.specimen) == (at - other - 1 == question.gap)
 }
 
 pub fn Lesson.new() -> Lesson { Lesson { slides: [] } }
 
 pub fn Lesson.has_shown(self, family: Family) -> Bool {
-  @slides.any(slide => slide.subject().family == family)
+  on_display.any(exhibit => exhibit.family == family)
+    or @slides.any(slide => slide.subject().family == family)
 }
 
 pub fn Lesson.study(edit self, specimen: Specimen) {

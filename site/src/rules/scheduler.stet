@@ -10,10 +10,10 @@ import ./question { Band, Gap, Side, band_of }
 import ./specimen { Feature }
 
 // Three rounds ask about every feature in every band, so the lengths are multiples of three.
-pub table Length | rounds: Int {
-  short          | 3
-  standard       | 6
-  long           | 9
+pub table Length | rounds: Int | minutes: Int {
+  short          | 3           | 2
+  standard       | 6           | 4
+  long           | 9           | 6
 }
 
 pub fn Length.question_count(self) -> Int { @rounds * Band.all.size }

@@ -56,3 +56,22 @@ pub fn Specimen.cousin(self, feature: Feature) -> Specimen {
 pub proof fn cousins_are_mutual(specimen: Specimen, feature: Feature) {
   claim specimen.cousin(feature).cousin(feature) == specimen
 }
+
+// These decorate the first screen, so their families are kept out of every lesson.
+pub const on_display: List<Specimen> = [
+  exhibit(:ladybird, :red, :spots, :first),
+  exhibit(:coil, :earth, :bands, :second),
+  exhibit(:stag, :blue, :rings, :first),
+  exhibit(:poppy, :green, :stripes, :first),
+  exhibit(:longhorn, :yellow, :zigzags, :first),
+  exhibit(:scallop, :red, :zigzags, :first),
+  exhibit(:conch, :purple, :spots, :second),
+  exhibit(:star, :red, :spots, :second),
+  exhibit(:turret, :blue, :tiles, :second),
+  exhibit(:scarab, :green, :bands, :second),
+]
+
+fn exhibit(form: Form, hue: Hue, pattern: Pattern, variety: Variety) -> Specimen {
+  family = Family { form, hue, pattern }
+  Specimen { family, outline: variety, color: variety, markings: variety }
+}
