@@ -1,13 +1,7 @@
 import test_tabs { css, open_tab, wait }
-import ./pupil { Pupil }
+import ./pupil { begin }
 
 with test_tabs
-
-fn begin() -> Pupil {
-  tab = open_tab("/")
-  tab.click("Begin the lesson")
-  Pupil { tab }
-}
 
 test "every pair in a lesson is an untested specimen and a cousin that was never shown" {
   var pupil = begin()

@@ -1,5 +1,5 @@
 // A pupil for the page's tests, who knows nothing but what has been on the screen.
-import test_tabs { BrowserTab, css, wait }
+import test_tabs { BrowserTab, css, open_tab, wait }
 
 // What the pupil made of one question. Slides are numbered from 1, as they are on the page.
 pub data Note { slide: Int, gap: Int, feature: Text, original: Text, cousin: Text, is_right: Bool }
@@ -51,4 +51,10 @@ pub fn Pupil.sit(edit self, questions: Int, knows: fn(Int, Str) -> Bool) {
     @answer(knows)
     wait(2s)
   }
+}
+
+pub fn begin() -> Pupil {
+  tab = open_tab("/")
+  tab.click("Begin the lesson")
+  Pupil { tab }
 }

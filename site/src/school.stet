@@ -1,4 +1,5 @@
 // The page's state: the lesson that's under way, and the clock that turns its slides.
+import ./rules/card { Card }
 import ./rules/question { Side }
 import ./rules/scheduler { Length, weave }
 import ./rules/sitting { Sitting }
@@ -11,6 +12,7 @@ const tick = 100ms
 
 pub var length = Length.standard
 pub var sitting: Sitting? = none
+pub var card: Card? = none
 pub var is_paused = false
 var time_on_slide = 0s
 
@@ -20,14 +22,24 @@ pub fn choose(chosen: Length) { @length = chosen }
 
 pub fn begin() {
   @sitting = Sitting(weave(@length, Random.below(1 << 48)))
+  @card = none
   @is_paused = false
   @time_on_slide = 0s
 }
 
 pub fn pick(side: Side) {
-  if @is_paused { return }
-  if edit @sitting is some(sitting) { sitting.pick(side) }
+  edit current = @sitting else return
+  if @is_paused or not current.awaits_answer() { return }
+
+  current.pick(side)
+
+  // The card is written at once, so that leaving during the last feedback doesn't lose it.
+  if current.is_on_last_slide() {
+    @card = Card { finished_at: Clock.now(), answers: current.answers }
+  }
 }
+
+pub fn close_card() { @card = none }
 
 pub fn pause() { @is_paused = true }
 

@@ -1,5 +1,5 @@
 // What a list of answers says about a player's memory.
-import ./question { Band }
+import ./question { Band, Gap }
 import ./sitting { Answer }
 import ./specimen { Feature }
 import ./tally { Tally, tally }
@@ -77,4 +77,10 @@ pub type Third = first | middle | last
 // A third of a lesson is made of whole rounds, so the three have the same mix of gaps.
 pub fn third_of(answers: [Answer], third: Third) -> List<Answer> {
   answers[answers.size * Int(third) / 3..answers.size * (Int(third) + 1) / 3].list()
+}
+
+// The score at each exact gap that was asked about, from the shortest to the longest.
+pub fn by_exact_gap(answers: [Answer]) -> List<(Gap, Tally)> {
+  groups = answers.group_by(answer => answer.question.gap)
+  groups.map((gap, group) => (gap, tally(group))).sorted_by(((gap, _)) => gap)
 }

@@ -1,7 +1,7 @@
 import ./samples { marked }
 
 // These are the two ends of each band.
-const gaps: List<question.Gap> = [0, 1, 2, 5, 6, 13, 14, 29]
+const gaps: List<Gap> = [0, 1, 2, 5, 6, 13, 14, 29]
 
 fn lesson_with(outline: Str, color: Str, markings: Str) -> List<Answer> {
   marked(:outline, gaps, outline) + marked(:color, gaps, color) + marked(:markings, gaps, markings)

@@ -1,0 +1,97 @@
+// Accuracy against the gap. Places are percentages, so the chart stretches and its text doesn't.
+import ../rules/findings { Reading, by_exact_gap, curve }
+import ../rules/question { Band }
+import ../rules/sitting { Answer }
+import ../words/verdicts { out_of, range_of }
+
+// The scale is logarithmic, and gives each band a quarter of the width.
+fn across(gap: F64) -> F64 { (25 * ((gap + 2.5) / 2).log2()).round_to(1) }
+
+fn down(accuracy: F64) -> F64 { (100 - 100 * accuracy).round_to(1) }
+
+pub view ForgettingCurve(answers: List<Answer>) {
+  points = curve(answers)
+
+  <figure class="chart large">
+    <svg role="img" aria-label={in_words(points)}>
+      <Axes/>
+      for point in points { <LikelyRange point={point}/> }
+      <ExactGaps answers={answers}/>
+      <Curve points={points}/>
+      for point in points {
+        <text
+          class="value"
+          x="{across(point.mean_gap)}%"
+          y="{down(point.score.accuracy())}%"
+          dy="-15"
+        >
+          "{point.score.percent()}%"
+        </text>
+      }
+    </svg>
+    <figcaption>"Slides between study and test"</figcaption>
+  </figure>
+}
+
+fn in_words(points: [Reading]) -> Text { points.map(label).join(". ") }
+
+fn label(point: Reading) -> Text {
+  "{out_of(point.score)} right at gaps of {range_of(point.band)}"
+}
+
+view Axes() {
+  <rect class="below-chance" y="50%" width="100%" height="50%"/>
+  for percent in [0, 25, 50, 75, 100] {
+    y = 100 - percent
+    <line class="grid" class.chance={percent == 50} x2="100%" y1="{y}%" y2="{y}%"/>
+    <text class="level" x="-8" y="{y}%" dy="4">"{percent}%"</text>
+  }
+  <text class="guessing" x="6" y="50%" dy="16">"guessing"</text>
+  for band in Band.all {
+    start = 25 * Int(band)
+    <line class="grid" x1="{start + 25}%" x2="{start + 25}%" y2="100%"/>
+    <text class="band" x="{F64(start) + 12.5}%" y="100%" dy="24">{range_of(band)}</text>
+  }
+}
+
+view LikelyRange(point: Reading) {
+  (low, high) = point.score.likely_range()
+  x = across(point.mean_gap)
+
+  <line class="range" x1="{x}%" x2="{x}%" y1="{down(low)}%" y2="{down(high)}%"/>
+}
+
+// A ring's area is its share of the questions.
+view ExactGaps(answers: List<Answer>) {
+  for (gap, score) in by_exact_gap(answers) key gap {
+    <circle
+      class="exact"
+      cx="{across(F64(gap))}%"
+      cy="{down(score.accuracy())}%"
+      r={16 * (F64(score.asked) / F64(answers.size)).sqrt()}
+      data-tip="{out_of(score)} right at a gap of {gap}"
+    />
+  }
+}
+
+view Curve(points: List<Reading>) {
+  for index in 1..points.size {
+    (from, to) = (points[index - 1], points[index])
+    <line
+      class="slope"
+      x1="{across(from.mean_gap)}%"
+      y1="{down(from.score.accuracy())}%"
+      x2="{across(to.mean_gap)}%"
+      y2="{down(to.score.accuracy())}%"
+    />
+  }
+  for point in points {
+    <circle
+      class="point {point.band.name}"
+      cx="{across(point.mean_gap)}%"
+      cy="{down(point.score.accuracy())}%"
+      r="6.5"
+      data-tip={label(point)}
+    />
+  }
+}

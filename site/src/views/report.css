@@ -1,0 +1,18 @@
+.report { max-width: 62rem; margin-inline: auto; padding: 1rem clamp(0.5rem, 3vw, 2rem) 3rem; }
+
+nav { display: flex; justify-content: space-between; gap: 0.5rem; margin-bottom: 1rem; }
+nav button:is(.chalk, .gold) { min-height: 2.5rem; padding-inline: 1rem; font-size: 1rem; }
+
+article { padding: clamp(1rem, 4vw, 2.5rem); border-radius: 6px; background: var(--paper); color: var(--ink); box-shadow: var(--lift); }
+
+header { display: grid; grid-template-columns: 5.5rem 1fr auto; align-items: center; gap: 1rem; }
+h1 { margin: 0; font-size: clamp(1.8rem, 5vw, 2.6rem); font-weight: normal; }
+.comment { margin: 0; color: var(--ink-soft); font-style: italic; line-height: 1.3; }
+
+.score { margin: 0; padding: 0.5rem 1rem; border: 4px double; border-radius: 10px; color: var(--wrong); line-height: 1.1; text-align: center; rotate: 4deg; }
+.score strong { display: block; font-size: clamp(1.3rem, 4vw, 2.1rem); white-space: nowrap; }
+
+@media (max-width: 36rem) {
+  header { grid-template-columns: 1fr auto; }
+  header :global(.owl) { display: none; }
+}

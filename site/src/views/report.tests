@@ -1,0 +1,48 @@
+import test_tabs { BrowserTab, css }
+import ../pupil { Pupil, begin }
+
+with test_tabs
+
+// This pupil keeps colors for 5 slides, markings for 13, and outlines for good.
+fn forgetful_pupil() -> Pupil {
+  var pupil = begin()
+  pupil.sit(
+    24,
+    (gap, feature) => feature == "outline" or gap <= (if feature == "color" { 5 } else { 13 }),
+  )
+  pupil
+}
+
+fn percent_at(tab: BrowserTab, selector: Str, name: Str) -> F64 {
+  text = tab.attribute(css(selector), name) else panic("there's no such attribute")
+  text.replace("%", "").to_float() else panic("that isn't a number")
+}
+
+test "the curve is drawn from the pupil's own answers and gaps" {
+  pupil = forgetful_pupil()
+  tab = pupil.tab
+  expect tab.texts(css(".score strong")) == ["18 of 24"]
+  expect tab.is_visible(
+    "Your accuracy was 100% with 0–1 slides in between, and fell to 33% with 14–29."
+  )
+  expect tab.texts(css(".large .band")) == ["0–1", "2–5", "6–13", "14–29"]
+  expect tab.texts(css(".large .value")) == ["100%", "100%", "67%", "33%"]
+
+  gaps = pupil.notes.map(note => note.gap).sorted()
+  for index, band in ["fresh", "recent", "older", "distant"] {
+    (x, y) = (percent_at(tab, ".large .{band}", "cx"), percent_at(tab, ".large .{band}", "cy"))
+    expect y == [0.0, 0.0, 33.3, 66.7][index]
+    expect (x / 25).floor() == F64(index)
+    expect (2 * (x / 25).exp2() - 2.5).is_near(F64(gaps.chunk(index, 6).sum()) / 6, 0.05)
+    if index > 0 {
+      expect tab.count(css(".large .slope[x2='{x}%'][y2='{y}%']")) == 1
+    }
+  }
+
+  for gap in Set.of(gaps) {
+    notes = pupil.notes.filter(note => note.gap == gap)
+    right = notes.count(note => note.is_right)
+    ring = ".exact[data-tip='{right} of {notes.size} right at a gap of {gap}']"
+    expect percent_at(tab, ring, "cy").is_near(100 - 100 * F64(right) / F64(notes.size), 0.1)
+  }
+}
