@@ -33,6 +33,14 @@ pub view ForgettingCurve(answers: List<Answer>) {
   </figure>
 }
 
+pub view SmallCurve(answers: List<Answer>) {
+  points = curve(answers)
+
+  <div class="chart">
+    <svg role="img" aria-label={in_words(points)}><Axes/><Curve points={points}/></svg>
+  </div>
+}
+
 fn in_words(points: [Reading]) -> Text { points.map(label).join(". ") }
 
 fn label(point: Reading) -> Text {

@@ -6,6 +6,7 @@ import ../rules/tally { Tally, tally }
 import ../school
 import ../words/verdicts { comment, curve_summary, out_of }
 import ./chart { ForgettingCurve }
+import ./fading { Fading }
 import ./section { Footnote, Section }
 import ./teacher { Owl }
 
@@ -18,6 +19,7 @@ pub view Report(card: Card) {
     <article>
       <Heading score={tally(card.answers)}/>
       <Forgetting answers={card.answers}/>
+      <Fading answers={card.answers}/>
     </article>
     <tooltips.Tooltips/>
   </main>

@@ -46,3 +46,19 @@ test "the curve is drawn from the pupil's own answers and gaps" {
     expect percent_at(tab, ring, "cy").is_near(100 - 100 * F64(right) / F64(notes.size), 0.1)
   }
 }
+
+test "the card says what faded first, and draws each feature's own curve" {
+  tab = forgetful_pupil().tab
+  expect tab.is_visible("Color faded first, at gaps of 6–13.")
+  expect tab.texts(css(".feature h3")) == ["Outline", "Color", "Markings"]
+  expect tab.texts(css(".feature .total")) == ["8 of 8 right", "4 of 8 right", "6 of 8 right"]
+  expect tab.texts(css(".fate")) == ["Held to the end", "Faded at 6–13", "Faded at 14–29"]
+  expect tab.texts(css(".feature.first h3")) == ["Color"]
+  expect tab.has_text(css("#fading"), "Each dot rests on 2 questions, so take this as a hint.")
+  for (feature, older, distant) in [
+    ("outline", 0.0, 0.0), ("color", 100.0, 100.0), ("markings", 0.0, 100.0),
+  ] {
+    expect percent_at(tab, ".about-{feature} .older", "cy") == older
+    expect percent_at(tab, ".about-{feature} .distant", "cy") == distant
+  }
+}

@@ -1,7 +1,8 @@
 // The sentences of a report card.
-import ../rules/findings { curve }
+import ../rules/findings { curve, fades_in, first_to_fade }
 import ../rules/question { Band }
 import ../rules/sitting { Answer }
+import ../rules/specimen { Feature }
 import ../rules/tally { Tally }
 
 pub fn out_of(score: Tally) -> Text { "{score.right} of {score.asked}" }
@@ -24,4 +25,34 @@ pub fn curve_summary(answers: [Answer]) -> Text {
   (near, far) = (first.score.percent(), last.score.percent())
   trend = if far < near { "fell to" } else if far > near { "rose to" } else { "was also" }
   "Your accuracy was {near}% with {range_of(first.band)} slides in between, and {trend} {far}% with {range_of(last.band)}."
+}
+
+pub fn fading_summary(answers: [Answer]) -> Text {
+  first = first_to_fade(answers) else return "Nothing faded. Outline, color and markings all held."
+  when = "at gaps of {range_of(first.band)}"
+  if first.band == :fresh {
+    return "{listed(first.features)} never took hold, even {when}."
+  }
+
+  how = if first.features.size == Feature.all.size { "together" } else { "first" }
+  "{listed(first.features)} faded {how}, {when}."
+}
+
+pub fn fate_of(answers: [Answer], feature: Feature) -> Text {
+  band = fades_in(answers, feature) else return "Held to the end"
+  if band == :fresh { "Weak from the start" } else { "Faded at {range_of(band)}" }
+}
+
+pub table title_of(feature: Feature) -> Str {
+  :outline  => "Outline"
+  :color    => "Color"
+  :markings => "Markings"
+}
+
+fn listed(features: [Feature]) -> Text {
+  match features {
+    [only] => title_of(only)
+    [one, other] => "{title_of(one)} and {other.name}"
+    else => "Outline, color and markings"
+  }
 }

@@ -1,3 +1,4 @@
+import ../rules/question { Gap }
 import ../rules/samples { marked }
 
 test "the summary only speaks of a fall when there was one" {
@@ -6,3 +7,21 @@ test "the summary only speaks of a fall when there was one" {
   expect curve_summary(marked(:color, [0, 20], marks))
     == "Your accuracy was {near}% with 0–1 slides in between, and {far}% with 14–29."
 }
+
+fn summary_of(outline: Str, color: Str, markings: Str) -> Text {
+  gaps: List<Gap> = [0, 3, 9, 20]
+  fading_summary(
+    marked(:outline, gaps, outline)
+      + marked(:color, gaps, color)
+      + marked(:markings, gaps, markings)
+  )
+}
+
+expect summary_of("yyyy", "yyyy", "yyyy") == "Nothing faded. Outline, color and markings all held."
+expect summary_of("yyyn", "yyyy", "yynn") == "Markings faded first, at gaps of 6–13."
+expect summary_of("yyyn", "yyyy", "yyyn") == "Outline and markings faded first, at gaps of 14–29."
+
+expect summary_of("ynnn", "ynnn", "ynnn")
+  == "Outline, color and markings faded together, at gaps of 2–5."
+
+expect summary_of("yyyy", "nnnn", "yyyy") == "Color never took hold, even at gaps of 0–1."

@@ -1,0 +1,45 @@
+// The part of a report card that compares outline, color and markings.
+import ../rules/findings { about, first_to_fade }
+import ../rules/question { Band }
+import ../rules/sitting { Answer }
+import ../rules/specimen { Feature, on_display }
+import ../rules/tally { tally }
+import ../words/verdicts { fading_summary, fate_of, out_of, title_of }
+import ./chart { SmallCurve }
+import ./picture { Picture }
+import ./section { Footnote, Section }
+
+pub view Fading(answers: List<Answer>) {
+  per_dot = answers.size / (Band.all.size * Feature.all.size)
+
+  <Section title="What faded first" finding={fading_summary(answers)} id="fading">
+    <div class="features">
+      for feature in Feature.all { <FeatureCurve answers={answers} feature={feature}/> }
+    </div>
+    <Footnote>
+      "A feature has faded once its score drops below 75%, and longer gaps don't bring it back. "
+      "Each dot rests on {per_dot.with_noun("question", "questions")}"
+      if per_dot < 6 { ", so take this as a hint." } else { "." }
+    </Footnote>
+  </Section>
+}
+
+view FeatureCurve(answers: List<Answer>, feature: Feature) {
+  own = about(answers, feature)
+  is_first = first_to_fade(answers) is some(first) and first.features.has(feature)
+
+  <div class="feature about-{feature.name}" class.first={is_first}>
+    <header>
+      <div>
+        <h3>{title_of(feature)}</h3>
+        <p class="total">"{out_of(tally(own))} right"</p>
+      </div>
+      <div class="example" aria-hidden="true">
+        <Picture specimen={on_display[0]}/>
+        <Picture specimen={on_display[0].cousin(feature)}/>
+      </div>
+    </header>
+    <SmallCurve answers={own}/>
+    <p class="fate">{fate_of(answers, feature)}</p>
+  </div>
+}
