@@ -9,6 +9,7 @@ import ./chart { ForgettingCurve }
 import ./fading { Fading }
 import ./section { Footnote, Section }
 import ./teacher { Owl }
+import ./timeline { Timeline }
 
 pub view Report(card: Card) {
   <main class="report" tabindex="-1" autofocus>
@@ -20,6 +21,7 @@ pub view Report(card: Card) {
       <Heading score={tally(card.answers)}/>
       <Forgetting answers={card.answers}/>
       <Fading answers={card.answers}/>
+      <Timeline answers={card.answers}/>
     </article>
     <tooltips.Tooltips/>
   </main>

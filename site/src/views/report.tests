@@ -62,3 +62,20 @@ test "the card says what faded first, and draws each feature's own curve" {
     expect percent_at(tab, ".about-{feature} .distant", "cy") == distant
   }
 }
+
+test "a pupil who only gets tired has a flat curve, and a timeline that shows why" {
+  var pupil = begin()
+  tab = pupil.tab
+  pupil.sit(12, (_, _) => true)
+  pupil.sit(12, (_, _) => false)
+  expect tab.texts(css(".large .value")) == ["50%", "50%", "50%", "50%"]
+  expect tab.texts(css(".thirds strong")) == ["8 of 8", "4 of 8", "0 of 8"]
+  expect tab.has_text(css("#timeline .finding"), "better at the start")
+
+  expect tab.count(css(".slide")) == pupil.slides.size and tab.count(css(".arch")) == 24
+  for note in pupil.notes {
+    arch = ".arch[d^='M{note.slide - note.gap - 2} '][d$=' {note.slide - 1} 0']"
+    expect tab.count(css(arch)) == 1
+    expect (tab.count(css(".missed {arch}")) == 0) == note.is_right
+  }
+}

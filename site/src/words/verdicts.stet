@@ -1,9 +1,9 @@
 // The sentences of a report card.
-import ../rules/findings { curve, fades_in, first_to_fade }
+import ../rules/findings { curve, fades_in, first_to_fade, third_of }
 import ../rules/question { Band }
 import ../rules/sitting { Answer }
 import ../rules/specimen { Feature }
-import ../rules/tally { Tally }
+import ../rules/tally { Tally, tally }
 
 pub fn out_of(score: Tally) -> Text { "{score.right} of {score.asked}" }
 
@@ -55,4 +55,19 @@ fn listed(features: [Feature]) -> Text {
     [one, other] => "{title_of(one)} and {other.name}"
     else => "Outline, color and markings"
   }
+}
+
+// A difference is only mentioned when the two scores' likely ranges don't overlap.
+pub fn stamina_summary(answers: [Answer]) -> Str {
+  (first_low, first_high) = tally(third_of(answers, :first)).likely_range()
+  (last_low, last_high) = tally(third_of(answers, :last)).likely_range()
+  if last_high < first_low {
+    return "It looks like it. You did better at the start than at the end."
+  }
+
+  if last_low > first_high {
+    return "Quite the opposite. You did better at the end than at the start."
+  }
+
+  "There's no clear sign of it. Chance could explain any difference between your start and your end."
 }

@@ -25,3 +25,9 @@ expect summary_of("ynnn", "ynnn", "ynnn")
   == "Outline, color and markings faded together, at gaps of 2–5."
 
 expect summary_of("yyyy", "nnnn", "yyyy") == "Color never took hold, even at gaps of 0–1."
+
+test "only a large difference is put down to tiredness" {
+  (marks, opening) =
+    each(("yyyyyynnnnny", "It looks"), ("nnnyyynnyyyy", "Quite"), ("yyyyyyyyyyyn", "There's no"))
+  expect stamina_summary(marked(:color, [0; 12], marks)).starts_with(opening)
+}
