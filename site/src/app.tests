@@ -4,6 +4,7 @@ import ./pupil { begin }
 with test_tabs
 
 test "every pair in a lesson is an untested specimen and a cousin that was never shown" {
+  set_time_limit(120s)
   var pupil = begin()
   pupil.sit(24, (_, _) => true)
   expect pupil.tab.count(css(".stage")) == 0

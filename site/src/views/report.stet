@@ -7,6 +7,7 @@ import ../school
 import ../words/verdicts { comment, curve_summary, out_of }
 import ./chart { ForgettingCurve }
 import ./fading { Fading }
+import ./review { Review }
 import ./section { Footnote, Section }
 import ./teacher { Owl }
 import ./timeline { Timeline }
@@ -22,6 +23,7 @@ pub view Report(card: Card) {
       <Forgetting answers={card.answers}/>
       <Fading answers={card.answers}/>
       <Timeline answers={card.answers}/>
+      <Review answers={card.answers}/>
     </article>
     <tooltips.Tooltips/>
   </main>

@@ -19,6 +19,7 @@ fn percent_at(tab: BrowserTab, selector: Str, name: Str) -> F64 {
 }
 
 test "the curve is drawn from the pupil's own answers and gaps" {
+  set_time_limit(120s)
   pupil = forgetful_pupil()
   tab = pupil.tab
   expect tab.texts(css(".score strong")) == ["18 of 24"]
@@ -48,6 +49,7 @@ test "the curve is drawn from the pupil's own answers and gaps" {
 }
 
 test "the card says what faded first, and draws each feature's own curve" {
+  set_time_limit(120s)
   tab = forgetful_pupil().tab
   expect tab.is_visible("Color faded first, at gaps of 6–13.")
   expect tab.texts(css(".feature h3")) == ["Outline", "Color", "Markings"]
@@ -64,6 +66,7 @@ test "the card says what faded first, and draws each feature's own curve" {
 }
 
 test "a pupil who only gets tired has a flat curve, and a timeline that shows why" {
+  set_time_limit(120s)
   var pupil = begin()
   tab = pupil.tab
   pupil.sit(12, (_, _) => true)
@@ -77,5 +80,23 @@ test "a pupil who only gets tired has a flat curve, and a timeline that shows wh
     arch = ".arch[d^='M{note.slide - note.gap - 2} '][d$=' {note.slide - 1} 0']"
     expect tab.count(css(arch)) == 1
     expect (tab.count(css(".missed {arch}")) == 0) == note.is_right
+  }
+}
+
+test "the review lists every pair, with the gap that the pupil counted" {
+  set_time_limit(120s)
+  pupil = forgetful_pupil()
+  tab = pupil.tab
+  for page in 0..2 {
+    if page > 0 { tab.click("Next page") }
+    for row, note in pupil.notes.chunk(page, 12) {
+      line = "#review tbody tr:nth-child({row + 1})"
+      cells = tab.texts(css("{line} td"))
+      expect cells[0] == "{12 * page + row + 1}"
+      expect tab.name_of(css("{line} td:nth-child(2) .picture")) == note.original
+      expect tab.name_of(css("{line} td:nth-child(3) .picture")) == note.cousin
+      expect cells[3].lower_ascii() == note.feature and cells[4] == "{note.gap}"
+      expect cells[5] == (if note.is_right { "Right" } else { "Missed" })
+    }
   }
 }

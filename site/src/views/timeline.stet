@@ -23,7 +23,7 @@ pub view Timeline(answers: List<Answer>) {
     <Thirds answers={answers}/>
     <Footnote>
       "Each arch runs from a specimen to its question: solid green if you were right, and dashed red if not. "
-      "Every four questions included one from each range of gaps, so tiredness weighs on long and short gaps alike."
+      "The questions came in fours, one from each range of gaps, so tiredness weighs on long and short gaps alike."
     </Footnote>
   </Section>
 }

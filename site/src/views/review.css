@@ -1,0 +1,7 @@
+.exhibit { display: grid; grid-template-columns: 4rem 1fr; align-items: center; gap: 0.6rem; text-align: start; }
+.exhibit :global(.picture) { font-size: 0.35rem; }
+.exhibit i { display: block; }
+.exhibit small { color: var(--ink-soft); font-size: 0.92rem; }
+
+.mark { color: var(--right); }
+.missed { color: var(--wrong); }
