@@ -1,4 +1,5 @@
 // The page's state: the lesson that's under way, and the clock that turns its slides.
+import ./archive
 import ./rules/card { Card }
 import ./rules/question { Side }
 import ./rules/scheduler { Length, weave }
@@ -35,9 +36,13 @@ pub fn pick(side: Side) {
 
   // The card is written at once, so that leaving during the last feedback doesn't lose it.
   if current.is_on_last_slide() {
-    @card = Card { finished_at: Clock.now(), answers: current.answers }
+    finished = Card { finished_at: Clock.now(), answers: current.answers }
+    archive.file(finished)
+    @card = finished
   }
 }
+
+pub fn open_card(chosen: Card) { @card = chosen }
 
 pub fn close_card() { @card = none }
 

@@ -1,4 +1,5 @@
 // One surprise question, and the bands into which its gap is sorted.
+import json { Json }
 import ./specimen { Feature, Specimen }
 
 // The number of slides between a specimen and the question about it. Other questions count.
@@ -26,10 +27,12 @@ claim every gap: Gap {
 }
 
 pub type Side = left | right
+pub Side is Json
 
 // `side` is where the studied specimen stands. Its cousin, which differs in `feature`, has the
 // other.
 pub data Question { specimen: Specimen, feature: Feature, gap: Gap, side: Side }
+pub Question is Json
 
 pub fn Question.band(self) -> Band { band_of(@gap) }
 

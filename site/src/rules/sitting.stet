@@ -1,9 +1,11 @@
 // One player's way through a lesson, and the answers that it records.
+import json { Json }
 import ./lesson { Lesson, Slide }
 import ./question { Question, Side }
 
 // `position` counts the slides that came before the question.
 pub data Answer { key position: Size, question: Question, picked: Side }
+pub Answer is Json
 
 pub fn Answer.is_right(self) -> Bool {
   claim result == (@question.shown_on(@picked) == @question.specimen)

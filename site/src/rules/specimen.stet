@@ -1,4 +1,5 @@
 // What a specimen is, and what makes another one its close cousin.
+import json { Json }
 
 pub type Kind = shell | beetle | seedpod
 
@@ -20,19 +21,27 @@ pub table Form | kind: Kind {
   acorn        | :seedpod
 }
 
+pub Form is Json
+
 pub type Hue = red | yellow | green | blue | purple | earth
+pub Hue is Json
 pub type Pattern = spots | bands | stripes | zigzags | rings | tiles
+pub Pattern is Json
 
 // Every form, hue and pattern comes in two varieties, which are alike but can be told apart.
 pub type Variety = first | second
+pub Variety is Json
 
 // The specimens of one family differ only in their varieties.
 pub data Family { form: Form, hue: Hue, pattern: Pattern }
+pub Family is Json
 
 pub data Specimen { family: Family, outline: Variety, color: Variety, markings: Variety }
+pub Specimen is Json
 
 // The one thing that sets a cousin apart.
 pub type Feature = outline | color | markings
+pub Feature is Json
 
 table other(variety: Variety) -> Variety {
   :first  => :second

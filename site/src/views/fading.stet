@@ -19,7 +19,7 @@ pub view Fading(answers: List<Answer>) {
     <Footnote>
       "A feature has faded once its score drops below 75%, and longer gaps don't bring it back. "
       "Each dot rests on {per_dot.with_noun("question", "questions")}"
-      if per_dot < 6 { ", so take this as a hint." } else { "." }
+      if per_dot < 6 { ", so take this as a hint. More lessons will sharpen it." } else { "." }
     </Footnote>
   </Section>
 }

@@ -12,6 +12,9 @@ h1 { margin: 0; font-size: clamp(1.8rem, 5vw, 2.6rem); font-weight: normal; }
 .score { margin: 0; padding: 0.5rem 1rem; border: 4px double; border-radius: 10px; color: var(--wrong); line-height: 1.1; text-align: center; rotate: 4deg; }
 .score strong { display: block; font-size: clamp(1.3rem, 4vw, 2.1rem); white-space: nowrap; }
 
+article :global([role="tablist"]) { margin-top: 1rem; }
+article :global([role="tabpanel"] > section:first-child) { margin-top: 0; padding-top: 0.5rem; border-top: 0; }
+
 @media (max-width: 36rem) {
   header { grid-template-columns: 1fr auto; }
   header :global(.owl) { display: none; }

@@ -1,5 +1,7 @@
 // The report card.
+import widgets/tabs
 import widgets/tooltips
+import ../archive
 import ../rules/card { Card }
 import ../rules/sitting { Answer }
 import ../rules/tally { Tally, tally }
@@ -12,18 +14,41 @@ import ./section { Footnote, Section }
 import ./teacher { Owl }
 import ./timeline { Timeline }
 
+type Scope = this_lesson | all_lessons
+
 pub view Report(card: Card) {
+  var scope = Scope.this_lesson
+  live cards = archive.gradebook.including(card)
+  live is_pooled = @scope == :all_lessons and @cards.size > 1
+  live answers = if @is_pooled {
+    @cards.flat_map(each_card => each_card.answers)
+  } else {
+    card.answers
+  }
+
   <main class="report" tabindex="-1" autofocus>
     <nav>
       <button class="chalk" on.click={school.close_card()}>"Back to the start"</button>
       <button class="gold" on.click={school.begin()}>"Take another lesson"</button>
     </nav>
     <article>
-      <Heading score={tally(card.answers)}/>
-      <Forgetting answers={card.answers}/>
-      <Fading answers={card.answers}/>
-      <Timeline answers={card.answers}/>
-      <Review answers={card.answers}/>
+      <Heading score={tally(@answers)}/>
+      if @cards.size > 1 {
+        <tabs.Tabs
+          id="scope"
+          aria-label="Lessons"
+          items={Scope.all}
+          selected={@scope}
+          on.select={@scope = value}
+        >
+          view label(tab) {
+            if tab == :this_lesson { "This lesson" } else { "All {@cards.size} lessons" }
+          }
+        </tabs.Tabs>
+        <tabs.Panel id="scope"><Findings answers={@answers} is_pooled={@is_pooled}/></tabs.Panel>
+      } else {
+        <Findings answers={@answers} is_pooled={false}/>
+      }
     </article>
     <tooltips.Tooltips/>
   </main>
@@ -38,6 +63,15 @@ view Heading(score: Tally) {
     </div>
     <p class="score"><strong>{out_of(score)}</strong> " right"</p>
   </header>
+}
+
+view Findings(answers: List<Answer>, is_pooled: Bool) {
+  <Forgetting answers={answers}/>
+  <Fading answers={answers}/>
+  if not is_pooled {
+    <Timeline answers={answers}/>
+    <Review answers={answers}/>
+  }
 }
 
 view Forgetting(answers: List<Answer>) {

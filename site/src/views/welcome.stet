@@ -1,7 +1,10 @@
 // The first screen.
+import widgets/dialog
+import ../archive
 import ../rules/scheduler { Length }
 import ../rules/specimen { on_display }
 import ../school
+import ./past_cards { PastCards }
 import ./picture { Picture }
 import ./teacher { Owl }
 
@@ -23,7 +26,9 @@ pub view Welcome() {
         for index, specimen in on_display[1..] key index { <Picture specimen={specimen}/> }
       </div>
     </div>
+    if not archive.gradebook.cards.is_empty() { <PastCards/> }
     <Steps/>
+    <dialog.ConfirmDialog/>
   </main>
 }
 

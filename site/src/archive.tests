@@ -1,0 +1,89 @@
+import json
+import test_tabs { BrowserTab, css, open_tab, wait }
+import ./pupil { Pupil }
+import ./rules/samples { marked }
+import ./rules/sitting { Answer }
+import ./rules/specimen { Feature }
+
+with test_tabs
+
+fn card_of(marks: Str) -> Card {
+  answers = Feature.all.flat_map(feature => marked(feature, [0, 3, 9, 20], marks))
+  Card {
+    finished_at: Clock.now(),
+    answers: List.filled_by(12, at => Answer { ..answers[at], position: 30 + at }),
+  }
+}
+
+fn tab_with_two_cards() -> BrowserTab {
+  tab = open_tab("/")
+  tab.store(:local, "gradebook", json.encode(Gradebook {
+    cards: [card_of("yyyn"), card_of("ynnn")],
+  }))
+
+  tab
+}
+
+fn begin_short_lesson(tab: BrowserTab) -> Pupil {
+  tab.click(css("strong", text: "12 questions"))
+  tab.click("Begin the lesson")
+  Pupil { tab }
+}
+
+test "an earlier card can be opened, alone or pooled with the others" {
+  tab = tab_with_two_cards()
+  expect tab.texts(css(".past strong")) == ["9 of 12", "3 of 12"]
+  tab.click(css("strong", text: "3 of 12"))
+  expect tab.texts(css(".large .value")) == ["100%", "0%", "0%", "0%"]
+  expect tab.is_visible("Every question")
+  tab.click("All 2 lessons")
+  expect tab.texts(css(".score strong")) == ["12 of 24"]
+  expect tab.texts(css(".large .value")) == ["100%", "50%", "50%", "0%"]
+  expect not tab.is_visible("Every question")
+}
+
+test "cards are only erased once that's confirmed" {
+  tab = tab_with_two_cards()
+  tab.click("Erase them")
+  tab.click("Cancel")
+  expect tab.count(css(".past strong")) == 2
+  tab.click("Erase them")
+  tab.click("Erase")
+  tab.reload()
+  expect tab.count(css(".past")) == 0
+}
+
+test "the last answer saves one card, even if it's given twice and the page is then reloaded" {
+  set_time_limit(120s)
+  tab = open_tab("/")
+  var pupil = begin_short_lesson(tab)
+  pupil.sit(11, (_, _) => true)
+  pupil.answer((_, _) => false)
+  tab.press("left")
+  tab.press("right")
+  tab.reload()
+  expect tab.texts(css(".past strong")) == ["11 of 12"]
+}
+
+test "two tabs that sit lessons at the same time both keep their cards" {
+  set_time_limit(120s)
+  tabs = [open_tab("/"), open_tab("/")]
+  for tab in tabs { _ = begin_short_lesson(tab) }
+  while tabs.any(tab => not tab.is_visible("Report card")) {
+    for tab in tabs { tab.press("left") }
+    wait(10s)
+  }
+
+  for tab in tabs { expect tab.is_visible("All 2 lessons") }
+}
+
+test "a card is shown even when it can't be saved, and another lesson can follow it" {
+  set_time_limit(120s)
+  tab = open_tab("/")
+  tab.set_storage_full(true)
+  var pupil = begin_short_lesson(tab)
+  pupil.sit(12, (_, _) => true)
+  expect tab.texts(css(".score strong")) == ["12 of 12"]
+  tab.click("Take another lesson")
+  expect tab.name_of(css(".pips")) == "0 of 12 questions answered"
+}
