@@ -87,3 +87,23 @@ test "a card is shown even when it can't be saved, and another lesson can follow
   tab.click("Take another lesson")
   expect tab.name_of(css(".pips")) == "0 of 12 questions answered"
 }
+
+test "a specimen doesn't come back in a later lesson, even one that follows a reload" {
+  set_time_limit(120s)
+  tab = open_tab("/")
+  var names = List<Text>()
+  for _ in 0..7 {
+    tab.click("Begin the lesson")
+    for _ in 0..15 {
+      names += tab.texts(css(".study figcaption"))
+      is_question = tab.count(css(".pair")) == 1
+      tab.press("left")
+      wait(if is_question { 2s } else { 3s })
+    }
+
+    tab.reload()
+  }
+
+  // Among this many, chance alone would repeat about five.
+  expect names.size > 70 and Set.of(names).size == names.size
+}

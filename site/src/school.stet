@@ -22,10 +22,17 @@ pub live study_percent = 100 * @time_on_slide.ms() / study_time.ms()
 pub fn choose(chosen: Length) { @length = chosen }
 
 pub fn begin() {
-  @sitting = Sitting(weave(@length, Random.below(1 << 48)))
+  @sitting = Sitting(weave(@length, Random.below(1 << 48), archive.recent))
   @card = none
   @is_paused = false
+  start_slide()
+}
+
+fn start_slide() {
   @time_on_slide = 0s
+  if @sitting is some(current) and current.slide() is :study(specimen) {
+    archive.remember(specimen.family)
+  }
 }
 
 pub fn pick(side: Side) {
@@ -76,6 +83,6 @@ fn pass_time() {
   limit = if current.slide() is :study(_) { study_time } else { feedback_time }
   if @time_on_slide < limit { return }
 
-  @time_on_slide = 0s
   if current.is_on_last_slide() { @sitting = none } else { current.advance() }
+  start_slide()
 }

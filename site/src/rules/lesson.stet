@@ -35,7 +35,8 @@ spec fn is_even(slides: [Slide]) -> Bool {
   }
 }
 
-pub type Lesson { pub readonly slides: List<Slide> }
+// `met_before` has families from earlier lessons.
+pub type Lesson { pub readonly slides: List<Slide>, pub readonly met_before: List<Family> }
   // A question's specimen was studied with exactly `gap` slides in between.
   claim every at in 0..@slides.size {
     if @slides[at] is :quiz(question) {
@@ -50,7 +51,8 @@ pub type Lesson { pub readonly slides: List<Slide> }
       }
     }
   }
-  // Nothing from the first screen appears, since the player has already seen it there.
+  // Nothing appears that the player knows from an earlier lesson, or from the first screen.
+  claim every slide in @slides { not @met_before.has(slide.subject().family) }
   claim every slide in @slides {
     every exhibit in on_display { exhibit.family != slide.subject().family }
   }
@@ -64,13 +66,17 @@ pub proof fn keeps_the_rules(lesson: Lesson, question: Question, at: Int, other:
   claim not tests(lesson.slides[other], question.specimen)
   claim not shows(lesson.slides[other], question.cousin())
   claim not on_display.has(question.cousin())
+  claim not lesson.met_before.has(question.cousin().family)
   claim shows(lesson.slides[other], question.specimen) == (at - other - 1 == question.gap)
 }
 
-pub fn Lesson.new() -> Lesson { Lesson { slides: [] } }
+pub fn Lesson.new(take met_before: List<Family> = []) -> Lesson {
+  Lesson { slides: [], met_before }
+}
 
 pub fn Lesson.has_shown(self, family: Family) -> Bool {
   on_display.any(exhibit => exhibit.family == family)
+    or @met_before.has(family)
     or @slides.any(slide => slide.subject().family == family)
 }
 

@@ -7,6 +7,7 @@ import random { Rng }
 import ./cabinet { next_specimen, one_of }
 import ./lesson { Lesson }
 import ./question { Band, Gap, Side, band_of }
+import ./recent { Recent }
 import ./specimen { Feature }
 
 // Three rounds ask about every feature in every band, so the lengths are multiples of three.
@@ -21,11 +22,12 @@ pub fn Length.question_count(self) -> Int { @rounds * Band.all.size }
 // This is the same after every slide, so a long lull never makes a question any more likely.
 const chance_of_another_specimen = 0.55
 
-pub fn weave(length: Length, seed: Int) -> Lesson {
+pub fn weave(length: Length, seed: Int, recent: Recent) -> Lesson {
+  claim result.met_before == recent.families
   claim every band: Band { result.asked_in(band) == length.rounds }
 
   var rng = random.new(seed)
-  var lesson = Lesson()
+  var lesson = Lesson(met_before: recent.families)
   for round in 0..length.rounds {
     invariant every band: Band { lesson.asked_in(band) == round }
 

@@ -10,10 +10,12 @@ fn questions(lesson: Lesson) -> List<(Int, Question)> {
   found
 }
 
-fn many_lessons() -> List<Lesson> { List.filled_by(200, seed => weave(:standard, seed)) }
+fn many_lessons() -> List<Lesson> {
+  List.filled_by(200, seed => weave(:standard, seed, Recent {}))
+}
 
 test "every feature is asked equally often in every band" (length: Length, seed: u32) {
-  asked = questions(weave(length, seed))
+  asked = questions(weave(length, seed, Recent {}))
   expect asked.size == length.question_count()
   for band in Band.all {
     for feature in Feature.all {
@@ -25,7 +27,7 @@ test "every feature is asked equally often in every band" (length: Length, seed:
 }
 
 test "a lesson ends on a question, and neither opens nor closes with a distant one" (seed: u32) {
-  lesson = weave(:short, seed)
+  lesson = weave(:short, seed, Recent {})
   asked = questions(lesson)
   expect asked[11].0 == lesson.slides.size - 1
   expect asked[0].1.gap < 14 and asked[11].1.gap < 14

@@ -1,0 +1,16 @@
+// The families that a player has met lately, which the next lesson has to avoid.
+import json { Json }
+import ./specimen { Family }
+
+// This is about four standard lessons, and leaves a lesson 350 families to choose from.
+const max_families = 180
+
+// The newest is first.
+pub data Recent { families: List<Family> = [] } where families.size <= max_families
+pub Recent is Json
+
+pub fn Recent.add(edit self, family: Family) {
+  claim @families.has(family)
+
+  @families = [family] + @families.first_items(max_families - 1)
+}
