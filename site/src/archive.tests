@@ -107,3 +107,22 @@ test "a specimen doesn't come back in a later lesson, even one that follows a re
   // Among this many, chance alone would repeat about five.
   expect names.size > 70 and Set.of(names).size == names.size
 }
+
+test "on a small phone every screen fits, and opens at its top" {
+  tab = tab_with_two_cards()
+  tab.resize(320, 568)
+  expect not tab.overflows_horizontally(css("html"))
+  tab.click(css("strong", text: "3 of 12"))
+  expect not tab.overflows_horizontally(css("html"))
+  expect tab.bounding_box("Take another lesson").y >= 0
+  tab.click("Take another lesson")
+  wait(1m)
+  expect not tab.overflows_horizontally(css("html"))
+  choices = tab.bounding_boxes(css(".choice"))
+  expect choices.size == 2 and choices.all(box => box.y >= 0 and box.y + box.height <= 568)
+}
+
+test "pressing things at random breaks nothing" {
+  set_time_limit(120s)
+  tab_with_two_cards().run_random_steps(60)
+}

@@ -32,7 +32,7 @@ fn motif(pattern: Pattern, variety: Variety) -> List<List<Point>> {
     (:bands, :first) => [block(0, 0.28, 1, 0.72)]
     (:bands, :second) => [block(0, 0.28, 1, 0.4), block(0, 0.56, 1, 0.68)]
     (:stripes, :first) => [block(0.34, 0, 0.66, 1)]
-    (:stripes, :second) => [block(0.37, 0.16, 0.63, 0.84)]
+    (:stripes, :second) => [block(0.16, 0.04, 0.34, 0.54), block(0.66, 0.46, 0.84, 0.96)]
     (:zigzags, :first) => [chevron(0.08, 0.38)]
     (:zigzags, :second) => [chevron(0, 0.12), chevron(0.5, 0.12)]
     (:rings, :first) => [disc(0.5, 0.5, 0.35), disc(0.5, 0.5, 0.21)]

@@ -18,3 +18,7 @@ text { fill: var(--ink-soft); font-size: 0.85rem; text-anchor: middle; pointer-e
 .exact { fill: transparent; stroke: var(--ink-soft); stroke-opacity: 0.7; }
 .slope { stroke: var(--pen); stroke-width: 3; stroke-linecap: round; }
 .point { fill: var(--pen); stroke: var(--paper); stroke-width: 2; }
+
+@media (max-width: 36rem) {
+  .value { font-size: 0.85rem; }
+}

@@ -25,3 +25,9 @@ h1 { margin: 0; font-size: 1.1rem; font-weight: normal; color: var(--chalk-soft)
 
 /* A slide measures itself against this, so it always fits without scrolling. */
 .stage { flex: 1; container-type: size; display: grid; place-items: center; }
+
+@media (max-width: 46rem) {
+  header { grid-template-columns: 5rem 1fr auto; }
+  .pips { display: grid; grid-template-columns: repeat(12, auto); }
+  .pips span { width: 2.2vw; height: 2.2vw; }
+}

@@ -17,7 +17,7 @@ pub view Fading(answers: List<Answer>) {
       for feature in Feature.all { <FeatureCurve answers={answers} feature={feature}/> }
     </div>
     <Footnote>
-      "A feature has faded once its score drops below 75%, and longer gaps don't bring it back. "
+      "A feature has faded once its score drops below 75%, and stays there as the longer gaps are counted in. "
       "Each dot rests on {per_dot.with_noun("question", "questions")}"
       if per_dot < 6 { ", so take this as a hint. More lessons will sharpen it." } else { "." }
     </Footnote>

@@ -1,7 +1,7 @@
 .report { max-width: 62rem; margin-inline: auto; padding: 1rem clamp(0.5rem, 3vw, 2rem) 3rem; }
 
 nav { display: flex; justify-content: space-between; gap: 0.5rem; margin-bottom: 1rem; }
-nav button:is(.chalk, .gold) { min-height: 2.5rem; padding-inline: 1rem; font-size: 1rem; }
+nav button:is(.chalk, .gold) { min-height: 2.5rem; padding-inline: min(1rem, 3vw); font-size: min(1rem, 4.6vw); }
 
 article { --background: var(--paper); --border: var(--rule); padding: clamp(1rem, 4vw, 2.5rem); border-radius: 6px; background: var(--paper); color: var(--ink); box-shadow: var(--lift); }
 
@@ -13,7 +13,7 @@ h1 { margin: 0; font-size: clamp(1.8rem, 5vw, 2.6rem); font-weight: normal; }
 .score strong { display: block; font-size: clamp(1.3rem, 4vw, 2.1rem); white-space: nowrap; }
 
 article :global([role="tablist"]) { margin-top: 1rem; }
-article :global([role="tabpanel"] > section:first-child) { margin-top: 0; padding-top: 0.5rem; border-top: 0; }
+article :global([role="tabpanel"] > section:first-child) { margin-top: 0; padding-top: 1.5rem; border-top: 0; }
 
 @media (max-width: 36rem) {
   header { grid-template-columns: 1fr auto; }

@@ -5,3 +5,8 @@
 
 .mark { color: var(--right); }
 .missed { color: var(--wrong); }
+
+.questions :global(tr) { --row-background: var(--paper); }
+.questions :global(tbody tr:hover) { --row-background: #f3ead2; }
+.questions :global(th) { background: var(--paper); }
+.pages { margin-top: 0.75rem; }

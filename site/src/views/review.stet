@@ -40,7 +40,7 @@ pub view Review(answers: List<Answer>) {
     finding="Here's each specimen beside the cousin that it was up against."
     id="review"
   >
-    <data_table.Table table={@table} label="Every question">
+    <data_table.Table class="questions" table={@table} label="Every question">
       view cell(line, field) {
         answer = answers.get(line.number - 1) else return
         question = answer.question
@@ -56,7 +56,7 @@ pub view Review(answers: List<Answer>) {
         }
       }
     </data_table.Table>
-    <data_table.Footer table={@table}/>
+    <data_table.Footer class="pages" table={@table}/>
   </Section>
 }
 

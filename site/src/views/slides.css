@@ -31,7 +31,7 @@
   transition: width 0.1s linear;
 }
 
-.pair { --width: min(48.5cqw, 88cqh, 32rem); display: flex; gap: 3cqw; animation: pounce 0.22s ease-out; }
+.pair { --width: min(47cqw, 88cqh, 32rem); display: flex; gap: max(3cqw, 1rem); animation: pounce 0.22s ease-out; }
 
 .choice { cursor: pointer; opacity: 1; transition: translate 0.15s, box-shadow 0.15s, opacity 0.3s; }
 .choice:focus-visible { outline: 3px solid var(--gold); outline-offset: 3px; }
@@ -41,6 +41,10 @@
 .original { box-shadow: 0 0 0 6px #62c07a, var(--lift); color: var(--right); }
 .cousin { opacity: 0.55; }
 .cousin.picked { opacity: 1; box-shadow: 0 0 0 6px #ea6a52, var(--lift); color: var(--wrong); animation: shake 0.3s; }
+
+@container (aspect-ratio < 0.85) {
+  .pair { --width: min(94cqw, 43cqh, 32rem); flex-direction: column; }
+}
 
 @media (hover: hover) {
   .choice:not([aria-disabled="true"]):hover { translate: 0 -4px; box-shadow: 0 0 0 3px var(--gold), var(--lift); }

@@ -63,4 +63,6 @@ blockquote p { margin: 0; }
 
 @media (max-width: 46rem) {
   .hero { grid-template-columns: 1fr; }
+  .lengths button { font-size: min(1rem, 4.3vw); }
+  .lengths small { font-size: inherit; }
 }

@@ -36,7 +36,7 @@ pub fn remark(sitting: Sitting) -> Remark {
     :quiz(_) => Remark {
       mood: :pouncing,
       headline: "Quiz! Which one did I show you?",
-      aside: "The other is a cousin that you've never met.",
+      aside: "The other is only a close cousin.",
     }
   }
 }
