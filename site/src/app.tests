@@ -113,3 +113,14 @@ test "a lesson has as many questions as were chosen" {
   tab.click("Begin the lesson")
   expect tab.name_of(css(".pips")) == "0 of {questions} questions answered"
 }
+
+test "a pair is painted differently just when it differs in color" {
+  set_time_limit(120s)
+  var pupil = begin()
+  for number in 0..12 {
+    pupil.answer((_, _) => true)
+    paints = ["left", "right"].map(side => pupil.tab.attribute(css(".{side} .picture"), "style"))
+    expect (paints[0] != paints[1]) == (pupil.notes[number].feature == "color")
+    wait(2s)
+  }
+}
