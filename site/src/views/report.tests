@@ -38,6 +38,15 @@ test "the curve is drawn from the pupil's own answers and gaps" {
     if index > 0 {
       expect tab.count(css(".large .slope[x2='{x}%'][y2='{y}%']")) == 1
     }
+
+    if index < 3 {
+      expect tab.count(css(".large .slope[x1='{x}%'][y1='{y}%']")) == 1
+    }
+
+    // These are the ends of Wilson's intervals for 6, 6, 4 and 2 out of 6, measured from the top.
+    (bottom, top) = [(21.5, 0.0), (21.5, 0.0), (59.1, 14.8), (85.2, 40.9)][index]
+    expect percent_at(tab, ".range[x1='{x}%']", "y1") == bottom
+    expect percent_at(tab, ".range[x1='{x}%']", "y2") == top
   }
 
   for gap in Set.of(gaps) {
