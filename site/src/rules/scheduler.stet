@@ -29,6 +29,7 @@ pub fn weave(length: Length, seed: Int, recent: Recent) -> Lesson {
   var rng = random.new(seed)
   var lesson = Lesson(met_before: recent.families)
   for round in 0..length.rounds {
+    // The bands are level at the start of every round.
     invariant every band: Band { lesson.asked_in(band) == round }
 
     order = shuffled_bands(round == 0, round == length.rounds - 1, edit rng)
