@@ -1,5 +1,5 @@
 import test_tabs { css, open_tab, wait }
-import ./pupil { begin }
+import ./pupil { begin, look_at }
 
 with test_tabs
 
@@ -32,7 +32,7 @@ test "a wrong pick is marked, and can't be taken back" {
   pupil.answer((_, _) => false)
   tab.fire_event(css(".choice.original"), "click")
   expect tab.texts(css(".choice.picked .label")) == ["Its cousin"]
-  expect tab.name_of(css(".original .picture")) == pupil.notes[0].original
+  expect look_at(tab, ".original") == pupil.notes[0].original
   expect tab.name_of(css(".pips")) == "1 of 24 questions answered"
   expect tab.count(css(".pips .wrong")) == 1 and tab.count(css(".pips .right")) == 0
 }
@@ -103,7 +103,7 @@ test "a lesson that's left is dropped, and the next one starts afresh" {
   tab.click("Begin the lesson")
   wait(2900ms)
   expect tab.is_visible("Slide 1") and tab.name_of(css(".pips")) == "0 of 24 questions answered"
-  expect tab.name_of(css(".picture")) != pupil.slides[0][0]
+  expect tab.name_of(css(".picture")) != pupil.slides[0][0].words
 }
 
 test "a lesson has as many questions as were chosen" {

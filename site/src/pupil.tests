@@ -1,28 +1,58 @@
 // A pupil for the page's tests, who knows nothing but what has been on the screen.
 import test_tabs { BrowserTab, css, open_tab, wait }
 
-// What the pupil made of one question. Slides are numbered from 1, as they are on the page.
-pub data Note { slide: Int, gap: Int, feature: Text, original: Text, cousin: Text, is_right: Bool }
+// What the pupil takes in of one picture: its description, and how its first body is drawn.
+pub data Sight { words: Text, contour: Text, paint: Text, markings: Text }
 
-// `slides` has the descriptions of the pictures on each slide so far.
-pub data Pupil { tab: BrowserTab, slides: List<List<Text>> = [], notes: List<Note> = [] }
+pub fn look_at(tab: BrowserTab, holder: Str) -> Sight {
+  picture = "{holder} .picture"
+  Sight {
+    words: tab.name_of(css(picture)),
+    contour: attribute_of(tab, "{picture} path:nth-child(1 of .ink-coat)", "d"),
+    paint: attribute_of(tab, picture, "style"),
+    markings: attribute_of(tab, "{picture} path:nth-child(1 of .ink-markings)", "d"),
+  }
+}
+
+pub fn attribute_of(tab: BrowserTab, selector: Str, name: Str) -> Text {
+  tab.attribute(css(selector), name) else panic("there's no such attribute")
+}
+
+// Either the words or the drawing would be enough to remind a player.
+fn Sight.recalls(self, other: Sight) -> Bool {
+  @words == other.words or Sight { ..self, words: other.words } == other
+}
+
+// What the pupil made of one question. Slides are numbered from 1, as they are on the page.
+pub data Note {
+  slide: Int,
+  gap: Int,
+  feature: Text,
+  original: Sight,
+  cousin: Sight,
+  is_right: Bool,
+}
+
+// `slides` has the pictures on each slide so far.
+pub data Pupil { tab: BrowserTab, slides: List<List<Sight>> = [], notes: List<Note> = [] }
 
 pub fn Pupil.study_until_asked(edit self) {
   while @tab.count(css(".study")) == 1 {
     expect @tab.texts(css("h1")) == ["Slide {@slides.size + 1}"]
-    @slides.push([@tab.name_of(css(".study .picture"))])
+    @slides.push([look_at(@tab, ".study")])
     wait(3s)
   }
 }
 
 // Returns the side to pick. `knows` says whether to get it right, given the gap and the feature.
 pub fn Pupil.decide(edit self, knows: fn(Int, Str) -> Bool) -> Text {
-  (left, right) = (@tab.name_of(css(".left .picture")), @tab.name_of(css(".right .picture")))
+  (left, right) = (look_at(@tab, ".left"), look_at(@tab, ".right"))
   is_on_left = @slides.any(shown => shown.has(left))
   (original, cousin) = if is_on_left { (left, right) } else { (right, left) }
 
   // One of the pair has been on just one slide, by itself, and the other has been on none.
-  expect @slides.filter(shown => shown.has(original) or shown.has(cousin)) == [[original]]
+  alike = @slides.filter(shown => shown.any(seen => seen.recalls(original) or seen.recalls(cousin)))
+  expect alike == [[original]]
   studied = @slides.find_where(shown => shown.has(original)) else panic("it was just found")
   gap = @slides[studied + 1..].size
   feature = difference(original, cousin)
@@ -32,11 +62,17 @@ pub fn Pupil.decide(edit self, knows: fn(Int, Str) -> Bool) -> Text {
   if is_on_left == is_right { "left" } else { "right" }
 }
 
-fn difference(original: Str, cousin: Str) -> Text {
-  (ours, theirs) = (original.split(',').list(), cousin.split(',').list())
+fn difference(original: Sight, cousin: Sight) -> Text {
+  (ours, theirs) = (original.words.split(',').list(), cousin.words.split(',').list())
   changed = [0, 1, 2].filter(at => ours[at] != theirs[at])
   expect changed.size == 1
-  ["outline", "color", "markings"][changed[0]]
+  feature = ["outline", "color", "markings"][changed[0]]
+
+  // The drawings differ as the words do. Markings follow the body, so they move with its outline.
+  expect (original.contour != cousin.contour) == (feature == "outline")
+  expect (original.paint != cousin.paint) == (feature == "color")
+  expect (original.markings != cousin.markings) == (feature != "color")
+  feature
 }
 
 // Answers the next question, and stops while its feedback is showing.

@@ -1,5 +1,5 @@
 import test_tabs { BrowserTab, css }
-import ../pupil { Pupil, begin }
+import ../pupil { Pupil, attribute_of, begin, look_at }
 
 with test_tabs
 
@@ -14,7 +14,7 @@ fn forgetful_pupil() -> Pupil {
 }
 
 fn percent_at(tab: BrowserTab, selector: Str, name: Str) -> F64 {
-  text = tab.attribute(css(selector), name) else panic("there's no such attribute")
+  text = attribute_of(tab, selector, name)
   text.replace("%", "").to_float() else panic("that isn't a number")
 }
 
@@ -102,8 +102,8 @@ test "the review lists every pair, with the gap that the pupil counted" {
       line = "#review tbody tr:nth-child({row + 1})"
       cells = tab.texts(css("{line} td"))
       expect cells[0] == "{12 * page + row + 1}"
-      expect tab.name_of(css("{line} td:nth-child(2) .picture")) == note.original
-      expect tab.name_of(css("{line} td:nth-child(3) .picture")) == note.cousin
+      expect look_at(tab, "{line} td:nth-child(2)") == note.original
+      expect look_at(tab, "{line} td:nth-child(3)") == note.cousin
       expect cells[3].lower_ascii() == note.feature and cells[4] == "{note.gap}"
       expect cells[5] == (if note.is_right { "Right" } else { "Missed" })
     }
