@@ -34,13 +34,60 @@ pub Side is Json
 pub data Question { specimen: Specimen, feature: Feature, gap: Gap, side: Side }
 pub Question is Json
 
-pub fn Question.band(self) -> Band { band_of(@gap) }
+pub fn Question.band(self) -> Band {
+  claim result.shortest <= @gap <= result.longest
 
-pub fn Question.cousin(self) -> Specimen { @specimen.cousin(@feature) }
+  band_of(@gap)
+}
+
+pub fn Question.cousin(self) -> Specimen {
+  claim result.family == @specimen.family
+  claim (result.outline != @specimen.outline) == (@feature == :outline)
+  claim (result.color != @specimen.color) == (@feature == :color)
+  claim (result.markings != @specimen.markings) == (@feature == :markings)
+
+  @specimen.cousin(@feature)
+}
 
 pub fn Question.shown_on(self, side: Side) -> Specimen {
   claim (result == @specimen) == (side == @side)
   claim result == @specimen or result == @cousin()
 
   if side == @side { @specimen } else { @cousin() }
+}
+
+pub type Identity = secret | original | cousin
+
+// All that the screen is told about one of a pair.
+pub data Candidate { key side: Side, specimen: Specimen, identity: Identity, is_picked: Bool }
+
+pub fn Question.candidates(self, picked: Side?) -> List<Candidate> {
+  claim result.size == 2 and result[0].side == :left and result[1].side == :right
+  claim every candidate in result {
+    candidate.specimen == @shown_on(candidate.side)
+      and candidate.is_picked == (picked == candidate.side)
+      and (candidate.identity == :secret) == (picked is none)
+      and (candidate.identity == :original)
+        == (picked is not none and candidate.specimen == @specimen)
+  }
+
+  Side.all.map(side => {
+    identity: Identity = if picked is none {
+      :secret
+    } else if side == @side {
+      :original
+    } else {
+      :cousin
+    }
+
+    Candidate { side, specimen: @shown_on(side), identity, is_picked: picked == side }
+  })
+}
+
+// Until the pick, a pair would look just the same if its other specimen were the right answer.
+pub proof fn keeps_its_answer(question: Question, gap: Gap, other_side: Side) {
+  require other_side != question.side
+
+  spec reversed = Question { ..question, specimen: question.cousin(), gap, side: other_side }
+  claim question.candidates(none) == reversed.candidates(none)
 }

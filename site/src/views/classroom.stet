@@ -55,7 +55,9 @@ pub view Classroom(sitting: Sitting) {
 view CurrentSlide(sitting: Sitting) {
   match sitting.slide() {
     :study(specimen) => <StudySlide specimen={specimen}/>
-    :quiz(question) => <QuizSlide question={question} picked={sitting.current_answer()?.picked}/>
+    :quiz(question) => <QuizSlide
+      candidates={question.candidates(sitting.current_answer()?.picked)}
+    />
   }
 }
 

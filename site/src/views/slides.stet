@@ -1,6 +1,6 @@
 // The two kinds of slide.
 import icons { Icon }
-import ../rules/question { Question, Side }
+import ../rules/question { Candidate }
 import ../rules/specimen { Specimen }
 import ../school
 import ../words/names { latin_name }
@@ -14,34 +14,31 @@ pub view StudySlide(specimen: Specimen) {
   </figure>
 }
 
-pub view QuizSlide(question: Question, picked: Side?) {
+// This isn't given the question, so it can't show the answer too soon.
+pub view QuizSlide(candidates: List<Candidate>) {
   <div class="pair">
-    for side in Side.all {
-      <Choice question={question} side={side} picked={picked}/>
-    }
+    for candidate in candidates { <Choice candidate={candidate}/> }
   </div>
 }
 
-view Choice(question: Question, side: Side, picked: Side?) {
-  is_answered = picked is not none
-  is_original = is_answered and side == question.side
-  is_cousin = is_answered and side != question.side
+view Choice(candidate: Candidate) {
+  Candidate { side, specimen, identity, is_picked } = candidate
 
   <button
     class="plain plate choice {side.name}"
-    class.original={is_original}
-    class.cousin={is_cousin}
-    class.picked={picked == side}
-    aria-disabled={is_answered}
+    class.original={identity == :original}
+    class.cousin={identity == :cousin}
+    class.picked={is_picked}
+    aria-disabled={identity != :secret}
     on.click={school.pick(side)}
   >
-    <Picture specimen={question.shown_on(side)}/>
+    <Picture specimen={specimen}/>
     <span class="label">
-      if is_original {
+      if identity == :original {
         <Icon name={icons.check}/>
         "The one you saw"
-      } else if is_cousin {
-        if picked == side { <Icon name={icons.x}/> }
+      } else if identity == :cousin {
+        if is_picked { <Icon name={icons.x}/> }
         "Its cousin"
       } else {
         "This one"

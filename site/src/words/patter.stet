@@ -53,3 +53,13 @@ fn feedback(answer: Answer) -> Remark {
     aside: "The clue was its {question.feature.name}: {original}, not {cousin}.",
   }
 }
+
+// Until a question is answered, the teacher gives away neither its answer nor what's coming next.
+pub proof fn gives_no_hint(one: Sitting, other: Sitting) {
+  claim if one.awaits_answer() and other.awaits_answer() { remark(one) == remark(other) }
+  claim if one.position == other.position
+      and one.slide() == other.slide()
+      and one.slide() is :study(_) {
+    remark(one) == remark(other)
+  }
+}
