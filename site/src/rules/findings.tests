@@ -41,3 +41,12 @@ test "the thirds of a lesson follow the order of its questions" {
 test "an early slip doesn't bring forward a feature that faded late" {
   expect fades_in(marked(:color, gaps, "nyyyyynn"), :color) == Band.distant
 }
+
+test "the order of the answers makes no difference, and a band with none is passed over" {
+  answers = marked(:color, [29, 0, 14, 1], "nyny")
+  expect curve(answers).map(point => (point.band, point.score.percent()))
+    == [(:fresh, 100), (:distant, 0)]
+  expect first_to_fade(answers) == Fading { band: :distant, features: [:color] }
+  expect by_exact_gap(answers).map(((gap, score)) => (gap, score.right))
+    == [(0, 1), (1, 1), (14, 0), (29, 0)]
+}
