@@ -39,8 +39,9 @@ pub fn weave(length: Length, seed: Int, recent: Recent) -> Lesson {
   lesson
 }
 
-// A lesson that opened with a distant question would start with a long wait. So that this doesn't
-// push the distant questions later on average, a lesson doesn't close with one either.
+// A lesson that opened with a distant question would start with a long wait, so it never does. The
+// first distant question still has to wait for 15 slides, which makes it some six slides later
+// than the rest of its round. The last round makes up for that by opening with its distant one.
 fn shuffled_bands(is_first: Bool, is_last: Bool, edit rng: Rng) -> List<Band> {
   claim every band: Band { result.count(other => other == band) == 1 }
 
@@ -48,7 +49,7 @@ fn shuffled_bands(is_first: Bool, is_last: Bool, edit rng: Rng) -> List<Band> {
     var bands: List<Band> = [:fresh, :recent, :older, :distant]
     rng.shuffle(edit bands)
     if is_first and bands.first() == :distant { continue }
-    if is_last and bands.last() == :distant { continue }
+    if is_last and bands.first() != :distant { continue }
     return bands
   }
 }
