@@ -1,5 +1,5 @@
 import test_tabs { css, open_tab, wait }
-import ./pupil { begin, look_at }
+import ./pupil { Pupil, begin, look_at }
 
 with test_tabs
 
@@ -123,4 +123,17 @@ test "a pair is painted differently just when it differs in color" {
     expect (paints[0] != paints[1]) == (pupil.notes[number].feature == "color")
     wait(2s)
   }
+}
+
+test "two new players get different specimens, and their questions at different times" {
+  set_time_limit(120s)
+  lessons = ["first", "second"].map(browser => {
+    var pupil = Pupil { tab: open_tab("/", browser: browser) }
+    pupil.tab.click("Begin the lesson")
+    pupil.sit(6, (_, _) => true)
+    pupil.tab.close()
+    (pupil.slides[0], pupil.notes.map(note => note.slide))
+  })
+
+  expect lessons[0].0 != lessons[1].0 and lessons[0].1 != lessons[1].1
 }

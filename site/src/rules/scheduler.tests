@@ -62,20 +62,85 @@ test "on average, the bands are asked within one slide of each other" {
   for mean in means { expect means.all(other => other.is_near(mean, 1.0)) }
 }
 
-test "neither the time of a question nor the side of its answer can be guessed" {
-  var lulls = List<Int>(), on_the_left = 0
-  for lesson in many_lessons(200, :standard, :newcomer) {
-    asked = questions(lesson)
-    on_the_left += asked.count(((_, question)) => question.side == :left)
+fn share<T>(items: [T], is_counted: fn(T) -> Bool) -> F64 {
+  F64(items.count(is_counted)) / F64(items.size)
+}
 
-    // The first round has to wait for its distant question, so it's left out.
-    for at in 4..asked.size { lulls.push(asked[at].0 - asked[at - 1].0 - 1) }
+// The number of specimens between a question and the one before it.
+fn lull_before(asked: [(Int, Question)], number: Int) -> Int {
+  asked[number].0 - (if number == 0 { 0 } else { asked[number - 1].0 + 1 })
+}
+
+test "the time of a question can't be guessed" {
+  set_time_limit(120s)
+  length = each(Length.all)
+  lessons = sample_of(length, each(Player.all))
+
+  // The first round has to wait for its distant question, so it's left out.
+  lulls =
+    lessons.flat_map(asked => List.filled_by(asked.size - 4, at => lull_before(asked, at + 4)))
+  for waited in 0..6 {
+    expect 0.3 < share(lulls.filter(lull => lull >= waited), lull => lull == waited) < 0.5
   }
 
-  expect 2300 < on_the_left < 2500
-  for waited in 0..4 {
-    chance = F64(lulls.count(lull => lull == waited)) / F64(lulls.count(lull => lull >= waited))
-    expect 0.3 < chance < 0.5
+  // Counting slides or questions is no help either, even in the first round.
+  for slide in 0..150 {
+    expect share(lessons, asked => asked.any(((at, _)) => at == slide)) < 0.6
+  }
+
+  for number in 0..length.question_count() {
+    for lull in 0..15 {
+      expect share(lessons, asked => lull_before(asked, number) == lull) < 0.6
+    }
+  }
+}
+
+// What a player could go by without remembering the specimen.
+type Clue = number | slide | lull | band | feature | last_sides | left_varieties
+
+fn value_of(clue: Clue, asked: [(Int, Question)], number: Int) -> Text {
+  (at, question) = asked[number]
+  left = question.shown_on(:left)
+  match clue {
+    :number => "{number}"
+    :slide => "{at % 12}"
+    :lull => "{lull_before(asked, number)}"
+    :band => question.band().name
+    :feature => question.feature.name
+    :last_sides => asked[..number].last_items(3).map(((_, last)) => last.side.name).join(" ")
+    :left_varieties =>
+      "{question.feature.name} {left.outline.name} {left.color.name} {left.markings.name}"
+  }
+}
+
+test "the side of an answer can't be guessed, from any clue but the specimen" {
+  set_time_limit(120s)
+  lessons = sample_of(each(Length.all), each(Player.all))
+  sides = lessons.flat_map(asked => asked.map(((_, question)) => question.side))
+  expect share(sides, side => side == :left).is_near(0.5, 0.02)
+
+  for clue in Clue.all {
+    var leads = Map<Text, Int>()
+    for asked in lessons {
+      for number, (_, question) in asked {
+        edit lead = leads.get_or_insert(value_of(clue, asked, number), 0)
+        lead += if question.side == :left { 1 } else { -1 }
+      }
+    }
+
+    // Even with hindsight, picking the likelier side for each value of the clue scores under 55%.
+    expect leads.values().sum(lead => lead.abs()) < sides.size / 10
+  }
+}
+
+test "but for a lesson's first and last rounds, a band is as likely at any place in a round" {
+  set_time_limit(120s)
+  lessons = sample_of(each(Length.all), each(Player.all))
+  rounds = lessons.flat_map(asked => asked[4..asked.size - 4].chunks(4).map(round => round.list()))
+  for band in Band.all {
+    for place in 0..4 {
+      expect 0.17 < share(rounds, round => round[place].1.band() == band) < 0.33
+    }
   }
 }
 
