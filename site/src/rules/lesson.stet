@@ -13,7 +13,13 @@ pub fn Slide.subject(self) -> Specimen {
 }
 
 pub fn Slide.asks_in(self, band: Band) -> Bool {
+  claim result == (self is :quiz(question) and band.shortest <= question.gap <= band.longest)
+
   self is :quiz(question) and question.band() == band
+}
+
+pub fn Slide.asks_about(self, band: Band, feature: Feature) -> Bool {
+  @asks_in(band) and self is :quiz(question) and question.feature == feature
 }
 
 spec fn tests(slide: Slide, specimen: Specimen) -> Bool {
@@ -31,6 +37,15 @@ spec fn is_even(slides: [Slide]) -> Bool {
   every band: Band {
     every other: Band {
       slides.count(slide => slide.asks_in(band)) <= slides.count(slide => slide.asks_in(other)) + 1
+    }
+  }
+}
+
+spec fn takes_features_in_turn(slides: [Slide], band: Band) -> Bool {
+  every feature: Feature {
+    every other: Feature {
+      slides.count(slide => slide.asks_about(band, feature))
+        <= slides.count(slide => slide.asks_about(band, other)) + 1
     }
   }
 }
@@ -58,6 +73,8 @@ pub type Lesson { pub readonly slides: List<Slide>, pub readonly met_before: Lis
   }
   // At no point is one band of gaps more than one question ahead of another.
   claim every end in 0..=@slides.size { is_even(@slides[..end]) }
+  // Within a band, no feature is more than one question ahead of another.
+  claim every band: Band { takes_features_in_turn(@slides, band) }
 
 // These are the rules in the specification's words, for any question and any other slide.
 pub proof fn keeps_the_rules(lesson: Lesson, question: Question, at: Int, other: Int) {
@@ -100,8 +117,13 @@ pub fn Lesson.is_due(self, band: Band) -> Bool {
   Band.all.all(other => @asked_in(band) <= @asked_in(other))
 }
 
+// A feature has its turn in a band when no other has had fewer questions there.
+pub fn Lesson.has_turn(self, band: Band, feature: Feature) -> Bool {
+  Feature.all.all(other => @asked_about(band, feature) <= @asked_about(band, other))
+}
+
 pub fn Lesson.ask(edit self, gap: Gap, feature: Feature, side: Side) {
-  proved require @can_ask(gap) and @is_due(band_of(gap))
+  proved require @can_ask(gap) and @is_due(band_of(gap)) and @has_turn(band_of(gap), feature)
 
   specimen = @slides[@slides.size - gap - 1].subject()
   @slides.push(:quiz(Question { specimen, feature, gap, side }))
@@ -109,4 +131,25 @@ pub fn Lesson.ask(edit self, gap: Gap, feature: Feature, side: Side) {
 
 pub fn Lesson.asked_in(self, band: Band) -> Int { @slides.count(slide => slide.asks_in(band)) }
 
+pub fn Lesson.asked_about(self, band: Band, feature: Feature) -> Int {
+  @slides.count(slide => slide.asks_about(band, feature))
+}
+
 pub fn Lesson.question_count(self) -> Int { @slides.count(slide => slide is :quiz(_)) }
+
+// Each question is in just one band, and about just one feature.
+pub proof fn counts_add_up(lesson: Lesson) {
+  claim lesson.question_count()
+    == lesson.asked_in(:fresh)
+      + lesson.asked_in(:recent)
+      + lesson.asked_in(:older)
+      + lesson.asked_in(:distant)
+  claim every band: Band {
+    lesson.asked_in(band)
+      == lesson.asked_about(band, :outline)
+        + lesson.asked_about(band, :color)
+        + lesson.asked_about(band, :markings)
+  }
+}
+
+pub fn Lesson.ends_on_a_question(self) -> Bool { @slides.last() is some(:quiz(_)) }

@@ -5,7 +5,7 @@
 // and then as many more as it takes for an untested one to be the right distance back.
 import random { Rng }
 import ./cabinet { next_specimen, one_of }
-import ./lesson { Lesson }
+import ./lesson { Lesson, counts_add_up }
 import ./question { Band, Gap, Side, band_of }
 import ./recent { Recent }
 import ./specimen { Feature }
@@ -25,17 +25,27 @@ const chance_of_another_specimen = 0.55
 pub fn weave(length: Length, seed: Int, recent: Recent) -> Lesson {
   claim result.met_before == recent.families
   claim every band: Band { result.asked_in(band) == length.rounds }
+  claim every band: Band {
+    every feature: Feature { 3 * result.asked_about(band, feature) == length.rounds }
+  }
+
+  claim result.question_count() == length.question_count()
+
+  // The last answer is what files the report card.
+  claim result.ends_on_a_question()
 
   var rng = random.new(seed)
   var lesson = Lesson(met_before: recent.families)
   for round in 0..length.rounds {
     // The bands are level at the start of every round.
     invariant every band: Band { lesson.asked_in(band) == round }
+    invariant round == 0 or lesson.ends_on_a_question()
 
     order = shuffled_bands(round == 0, round == length.rounds - 1, edit rng)
     add_round(edit lesson, order, edit rng)
   }
 
+  proof counts_add_up(lesson)
   lesson
 }
 
@@ -58,6 +68,7 @@ fn add_round(edit lesson: Lesson, order: [Band], edit rng: Rng) {
   proved require every band: Band { order.count(other => other == band) == 1 }
   proved require every band: Band { lesson.is_due(band) }
   claim every band: Band { lesson.asked_in(band) == (old lesson).asked_in(band) + 1 }
+  claim lesson.ends_on_a_question()
 
   for at, next in order {
     invariant every band: Band {
@@ -65,12 +76,15 @@ fn add_round(edit lesson: Lesson, order: [Band], edit rng: Rng) {
         == (old lesson).asked_in(band) + order[..at].count(other => other == band)
     }
 
+    invariant at == 0 or lesson.ends_on_a_question()
+
     add_question(edit lesson, next, edit rng)
   }
 }
 
 fn add_question(edit lesson: Lesson, band: Band, edit rng: Rng) {
   proved require lesson.is_due(band)
+  claim lesson.ends_on_a_question()
   claim every other: Band {
     lesson.asked_in(other) == (old lesson).asked_in(other) + (if other == band { 1 } else { 0 })
   }
@@ -98,13 +112,10 @@ fn open_gaps(lesson: Lesson, band: Band) -> List<Gap> {
 
 // Each band gets the features in turn, so that a hard feature can't pass for forgetting either.
 fn least_asked_feature(lesson: Lesson, band: Band, edit rng: Rng) -> Feature {
+  claim lesson.has_turn(band, result)
+
   var features = Feature.all.list()
   rng.shuffle(edit features)
-  features.sort_by(feature => {
-    lesson.slides.count(slide => {
-      slide is :quiz(question) and question.band() == band and question.feature == feature
-    })
-  })
-
+  features.sort_by(feature => lesson.asked_about(band, feature))
   features[0]
 }
