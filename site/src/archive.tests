@@ -65,6 +65,22 @@ test "the last answer saves one card, even if it's given twice and the page is t
   expect tab.texts(css(".past strong")) == ["11 of 12"]
 }
 
+test "a lesson that's left or reloaded at its last question gets no card" {
+  set_time_limit(120s)
+  tab = open_tab("/")
+  var pupil = begin_short_lesson(tab)
+  pupil.sit(11, (_, _) => true)
+  pupil.study_until_asked()
+  if each(true, false) {
+    tab.click("Pause")
+    tab.click("Leave the lesson")
+  } else {
+    tab.reload()
+  }
+
+  expect tab.is_visible("Begin the lesson") and tab.count(css(".past")) == 0
+}
+
 test "two tabs that sit lessons at the same time both keep their cards" {
   set_time_limit(120s)
   tabs = [open_tab("/"), open_tab("/")]

@@ -1,6 +1,6 @@
 // The page's state: the lesson that's under way, and the clock that turns its slides.
 import ./archive
-import ./rules/card { Card }
+import ./rules/card { Card, card_for }
 import ./rules/question { Side }
 import ./rules/scheduler { Length, weave }
 import ./rules/sitting { Sitting }
@@ -42,8 +42,7 @@ pub fn pick(side: Side) {
   current.pick(side)
 
   // The card is written at once, so that leaving during the last feedback doesn't lose it.
-  if current.is_on_last_slide() {
-    finished = Card { finished_at: Clock.now(), answers: current.answers }
+  if card_for(current, Clock.now()) is some(finished) {
     archive.file(finished)
     @card = finished
   }
@@ -57,7 +56,6 @@ pub fn pause() { @is_paused = true }
 
 pub fn resume() { @is_paused = false }
 
-// Part of a lesson isn't balanced, so it gets no report card.
 pub fn leave() { @sitting = none }
 
 // A slide that went by unseen would still be counted in a gap, and could still be asked about.

@@ -1,9 +1,27 @@
 // The records of finished lessons.
 import json { Json }
-import ./sitting { Answer }
+import ./question { Band }
+import ./sitting { Answer, Sitting, count_in, is_always_even }
 
 pub data Card { finished_at: Moment, answers: List<Answer> }
 pub Card is Json
+
+// Part of a lesson isn't balanced, so it gets no card.
+pub fn card_for(sitting: Sitting, now: Moment) -> Card? {
+  claim (result is not none)
+    == (sitting.position == sitting.lesson.slides.size - 1 and not sitting.awaits_answer())
+  claim if result is some(card) {
+    card.answers == sitting.answers
+      and card.finished_at == now
+      and is_always_even(card.answers)
+      and every band: Band {
+        count_in(card.answers, band) == sitting.lesson.asked_in(band)
+      }
+  }
+
+  if not sitting.is_on_last_slide() or sitting.awaits_answer() { return none }
+  Card { finished_at: now, answers: sitting.answers }
+}
 
 // A card takes up to 9 KB, and a browser gives a site about 5 MB.
 const max_cards = 50

@@ -1,6 +1,6 @@
 // What a list of answers says about a player's memory.
 import ./question { Band, Gap }
-import ./sitting { Answer }
+import ./sitting { Answer, count_in, is_always_even }
 import ./specimen { Feature }
 import ./tally { Tally, tally }
 
@@ -162,6 +162,29 @@ pub type Third = first | middle | last
 // A third of a lesson is made of whole rounds, so the three have the same mix of gaps.
 pub fn third_of(answers: [Answer], third: Third) -> List<Answer> {
   answers[answers.size * Int(third) / 3..answers.size * (Int(third) + 1) / 3].list()
+}
+
+// So a drop from the first third to the last can't come from longer gaps.
+pub proof fn thirds_are_alike(answers: [Answer], third: Third, band: Band) {
+  require is_always_even(answers) and answers.size % 12 == 0
+  claim 12 * count_in(third_of(answers, third), band) == answers.size
+
+  spec start = answers.size * Int(third) / 3
+  spec end = answers.size * (Int(third) + 1) / 3
+  whole_rounds_are_level(answers, start, band)
+  whole_rounds_are_level(answers, end, band)
+  prove answers[..end] == answers[..start] + answers[start..end]
+}
+
+proof fn whole_rounds_are_level(answers: [Answer], end: Int, band: Band) {
+  require is_always_even(answers) and 0 <= end <= answers.size and end % 4 == 0
+  claim 4 * count_in(answers[..end], band) == end
+
+  prove count_in(answers[..end], :fresh)
+      + count_in(answers[..end], :recent)
+      + count_in(answers[..end], :older)
+      + count_in(answers[..end], :distant)
+    == end
 }
 
 // The score at each exact gap that was asked about, from the shortest to the longest.

@@ -1,7 +1,7 @@
 // One player's way through a lesson, and the answers that it records.
 import json { Json }
 import ./lesson { Lesson, Slide }
-import ./question { Question, Side }
+import ./question { Band, Question, Side }
 
 // `position` counts the slides that came before the question.
 pub data Answer { key position: Size, question: Question, picked: Side }
@@ -15,6 +15,26 @@ pub fn Answer.is_right(self) -> Bool {
 
 // The position of the slide on which the specimen was studied.
 pub fn Answer.studied_at(self) -> Int { @position - @question.gap - 1 }
+
+pub spec fn count_in(answers: [Answer], band: Band) -> Int {
+  answers.count(answer => band.shortest <= answer.question.gap <= band.longest)
+}
+
+// However many answers a player gave before tiring, no band had two more of them than another.
+pub spec fn is_always_even(answers: [Answer]) -> Bool {
+  every end in 0..=answers.size {
+    every band: Band {
+      every other: Band {
+        count_in(answers[..end], band) <= count_in(answers[..end], other) + 1
+      }
+    }
+  }
+}
+
+// The number of slides that the player is done with.
+spec fn done_with(position: Size, answers: [Answer]) -> Int {
+  if answers.last()?.position == position { position + 1 } else { position }
+}
 
 pub type Sitting {
   pub readonly lesson: Lesson,
@@ -38,10 +58,16 @@ pub type Sitting {
       any answer in @answers { answer.position == passed }
     }
   }
+  // So the answers are spread over the bands just as the lesson's questions are.
+  claim every band: Band {
+    count_in(@answers, band)
+      == @lesson.slides[..done_with(@position, @answers)].count(slide => slide.asks_in(band))
+  }
+  claim is_always_even(@answers)
 
 pub fn Sitting.new(take lesson: Lesson) -> Sitting {
   require not lesson.slides.is_empty()
-  claim result.position == 0 and result.answers.is_empty()
+  claim result.lesson == lesson and result.position == 0 and result.answers.is_empty()
 
   Sitting { lesson, position: 0, answers: [] }
 }
@@ -54,7 +80,13 @@ pub fn Sitting.current_answer(self) -> Answer? {
   if last.position == @position { last } else { none }
 }
 
-pub fn Sitting.awaits_answer(self) -> Bool { @slide() is :quiz(_) and @current_answer() is none }
+pub fn Sitting.awaits_answer(self) -> Bool {
+  claim result
+    == (@lesson.slides[@position] is :quiz(_)
+      and every answer in @answers { answer.position != @position })
+
+  @slide() is :quiz(_) and @current_answer() is none
+}
 
 // Only the first pick counts, and only while a question is on the screen.
 pub fn Sitting.pick(edit self, side: Side) {
