@@ -1,7 +1,14 @@
+import widgets/dialog
+import ./archive
 import ./school
 import ./views/classroom { Classroom }
 import ./views/report { Report }
 import ./views/welcome { Welcome }
+
+// These hold for every handler and task on the page.
+claim never uses archive.file except [school.pick]
+claim before archive.erase_cards() { dialog.confirm returned true }
+claim never uses Storage.set except [archive.file, archive.erase_cards, archive.remember]
 
 task open_each_screen_at_its_top {
   restart on school.sitting is none, school.card is none

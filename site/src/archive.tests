@@ -3,7 +3,7 @@ import test_tabs { BrowserTab, css, open_tab, wait }
 import ./pupil { Pupil }
 import ./rules/samples { marked }
 import ./rules/sitting { Answer }
-import ./rules/specimen { Feature }
+import ./rules/specimen { Feature, Form, Hue, Pattern }
 
 with test_tabs
 
@@ -40,6 +40,16 @@ test "an earlier card can be opened, alone or pooled with the others" {
   expect tab.texts(css(".score strong")) == ["12 of 24"]
   expect tab.texts(css(".large .value")) == ["100%", "50%", "50%", "0%"]
   expect not tab.is_visible("Every question")
+}
+
+test "an open card still counts once, after another tab has erased it" {
+  tab = tab_with_two_cards()
+  tab.click(css("strong", text: "3 of 12"))
+  tab.store(:local, "gradebook", json.encode(Gradebook { cards: [card_of("yyyy")] }))
+  tab.click("All 2 lessons")
+  expect tab.texts(css(".score strong")) == ["15 of 24"]
+  tab.click("Back to the start")
+  expect tab.texts(css(".past strong")) == ["12 of 12"]
 }
 
 test "cards are only erased once that's confirmed" {
@@ -122,6 +132,21 @@ test "a specimen doesn't come back in a later lesson, even one that follows a re
 
   // Among this many, chance alone would repeat about five.
   expect names.size > 70 and Set.of(names).size == names.size
+}
+
+test "a lesson avoids all of the 180 families on the saved list" {
+  set_time_limit(120s)
+  beetles = Form.all.filter(form => form.kind == :beetle).flat_map(form => {
+    Hue.all.flat_map(hue => Pattern.all.map(pattern => Family { form, hue, pattern }))
+  })
+
+  tab = open_tab("/")
+  tab.store(:local, "recent", json.encode(Recent { families: beetles }))
+  var pupil = begin_short_lesson(tab)
+  pupil.sit(12, (_, _) => true)
+  words = pupil.slides.flat_map(shown => shown.map(sight => sight.words)).join(" ")
+  for name in ["beetle", "ladybird", "weevil", "scarab"] { expect not words.contains(name) }
+  expect beetles.size == 180 and words.contains("shell") and words.contains("pod")
 }
 
 test "on a small phone every screen fits, and opens at its top" {

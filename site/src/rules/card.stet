@@ -39,5 +39,8 @@ pub fn Gradebook.add(edit self, card: Card) {
 
 // The card that's open counts even if it couldn't be saved, or another tab has erased it.
 pub fn Gradebook.including(self, open: Card) -> List<Card> {
+  claim result.count(card => card == open) == max(@cards.count(card => card == open), 1)
+  claim result.filter(card => card != open) == @cards.filter(card => card != open)
+
   if @cards.has(open) { @cards } else { [open] + @cards }
 }

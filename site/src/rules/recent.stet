@@ -10,7 +10,10 @@ pub data Recent { families: List<Family> = [] } where families.size <= max_famil
 pub Recent is Json
 
 pub fn Recent.add(edit self, family: Family) {
-  claim @families.has(family)
+  claim @families.first() == family and @families.size == min(old @families.size + 1, 180)
+
+  // Only the oldest is ever dropped.
+  claim every at in 1..@families.size { @families[at] == (old @families)[at - 1] }
 
   @families = [family] + @families.first_items(max_families - 1)
 }
