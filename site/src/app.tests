@@ -32,7 +32,7 @@ test "a wrong pick is marked, and can't be taken back" {
   pupil.answer((_, _) => false)
   tab.fire_event(css(".choice.original"), "click")
   expect tab.texts(css(".choice.picked .label")) == ["Its cousin"]
-  expect look_at(tab, ".original") == pupil.notes[0].original
+  expect look_at(tab, ".original .picture") == pupil.notes[0].original
   expect tab.name_of(css(".pips")) == "1 of 24 questions answered"
   expect tab.count(css(".pips .wrong")) == 1 and tab.count(css(".pips .right")) == 0
 }
@@ -82,6 +82,28 @@ test "a pause hides the specimen, and gives it no more time and no less" {
   expect tab.is_visible("Slide 1") and tab.count(css(".picture")) == 1
   wait(100ms)
   expect tab.is_visible("Slide 2")
+}
+
+test "a pause hides a question too, and its feedback stays for two seconds in all" {
+  var pupil = begin()
+  tab = pupil.tab
+  pupil.study_until_asked()
+  asked = tab.screen()
+  tab.click("Pause")
+  expect tab.count(css(".picture")) == 0
+  tab.click("Resume")
+  expect tab.screen() == asked
+
+  pupil.answer((_, _) => true)
+  wait(1s)
+  tab.click("Pause")
+  wait(1h)
+  expect tab.count(css(".picture")) == 0
+  tab.click("Resume")
+  wait(900ms)
+  expect tab.is_visible("Slide {pupil.slides.size}") and tab.is_visible("The one you saw")
+  wait(100ms)
+  expect tab.is_visible("Slide {pupil.slides.size + 1}")
 }
 
 test "no slides go by while the tab is hidden" {

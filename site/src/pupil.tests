@@ -4,8 +4,7 @@ import test_tabs { BrowserTab, css, open_tab, wait }
 // What the pupil takes in of one picture: its description, and how its first body is drawn.
 pub data Sight { words: Text, contour: Text, paint: Text, markings: Text }
 
-pub fn look_at(tab: BrowserTab, holder: Str) -> Sight {
-  picture = "{holder} .picture"
+pub fn look_at(tab: BrowserTab, picture: Str) -> Sight {
   Sight {
     words: tab.name_of(css(picture)),
     contour: attribute_of(tab, "{picture} path:nth-child(1 of .ink-coat)", "d"),
@@ -33,20 +32,27 @@ pub data Note {
   is_right: Bool,
 }
 
-// `slides` has the pictures on each slide so far.
-pub data Pupil { tab: BrowserTab, slides: List<List<Sight>> = [], notes: List<Note> = [] }
+// `slides` has the pictures on each slide so far, and `names` has the caption for each description.
+pub data Pupil {
+  tab: BrowserTab,
+  slides: List<List<Sight>> = [],
+  notes: List<Note> = [],
+  names: Map<Text, Text> = Map(),
+}
 
 pub fn Pupil.study_until_asked(edit self) {
   while @tab.count(css(".study")) == 1 {
     expect @tab.texts(css("h1")) == ["Slide {@slides.size + 1}"]
-    @slides.push([look_at(@tab, ".study")])
+    sight = look_at(@tab, ".study .picture")
+    @names[sight.words] = @tab.texts(css(".study figcaption"))[0]
+    @slides.push([sight])
     wait(3s)
   }
 }
 
 // Returns the side to pick. `knows` says whether to get it right, given the gap and the feature.
 pub fn Pupil.decide(edit self, knows: fn(Int, Str) -> Bool) -> Text {
-  (left, right) = (look_at(@tab, ".left"), look_at(@tab, ".right"))
+  (left, right) = (look_at(@tab, ".left .picture"), look_at(@tab, ".right .picture"))
   is_on_left = @slides.any(shown => shown.has(left))
   (original, cousin) = if is_on_left { (left, right) } else { (right, left) }
 
@@ -62,7 +68,7 @@ pub fn Pupil.decide(edit self, knows: fn(Int, Str) -> Bool) -> Text {
   if is_on_left == is_right { "left" } else { "right" }
 }
 
-fn difference(original: Sight, cousin: Sight) -> Text {
+pub fn difference(original: Sight, cousin: Sight) -> Text {
   (ours, theirs) = (original.words.split(',').list(), cousin.words.split(',').list())
   changed = [0, 1, 2].filter(at => ours[at] != theirs[at])
   expect changed.size == 1

@@ -2,6 +2,7 @@ import test_tabs { BrowserTab, css, wait }
 import ../art/drawing { Drawing, Ink }
 import ../pupil { attribute_of, begin }
 import ../rules/specimen { Family, Form, Hue, Pattern, Variety }
+import ../words/names { latin_name }
 
 with test_tabs
 
@@ -61,6 +62,8 @@ test "each picture in a lesson is its specimen's drawing, layer for layer" {
   while tab.name_of(css(".pips")) != "6 of 24 questions answered" {
     if tab.count(css(".study")) == 1 {
       expect_drawn_as_described(tab, ".study")
+      studied = described_as(tab.name_of(css(".study .picture")))
+      expect tab.texts(css(".study")) == [latin_name(studied.family)]
       wait(3s)
     } else {
       for side in [".left", ".right"] { expect_drawn_as_described(tab, side) }

@@ -1,5 +1,5 @@
 import test_tabs { BrowserTab, css }
-import ../pupil { Pupil, attribute_of, begin, look_at }
+import ../pupil { Pupil, Sight, attribute_of, begin, difference, look_at }
 
 with test_tabs
 
@@ -69,6 +69,13 @@ test "the card says what faded first, and draws each feature's own curve" {
   for (feature, older, distant) in [
     ("outline", 0.0, 0.0), ("color", 100.0, 100.0), ("markings", 0.0, 100.0),
   ] {
+    // The examples are hidden from screen readers, so their words come from the attribute.
+    examples = [1, 2].map(at => {
+      picture = ".about-{feature} .picture:nth-child({at})"
+      Sight { ..look_at(tab, picture), words: attribute_of(tab, picture, "aria-label") }
+    })
+
+    expect difference(examples[0], examples[1]) == feature
     expect percent_at(tab, ".about-{feature} .older", "cy") == older
     expect percent_at(tab, ".about-{feature} .distant", "cy") == distant
   }
@@ -102,8 +109,12 @@ test "the review lists every pair, with the gap that the pupil counted" {
       line = "#review tbody tr:nth-child({row + 1})"
       cells = tab.texts(css("{line} td"))
       expect cells[0] == "{12 * page + row + 1}"
-      expect look_at(tab, "{line} td:nth-child(2)") == note.original
-      expect look_at(tab, "{line} td:nth-child(3)") == note.cousin
+      expect look_at(tab, "{line} td:nth-child(2) .picture") == note.original
+      expect look_at(tab, "{line} td:nth-child(3) .picture") == note.cousin
+      expect tab.texts(css("{line} td:nth-child(2) i")) == [pupil.names[note.original.words]]
+      details = tab.texts(css("{line} .exhibit small"))
+      expect note.original.words.contains(details[0]) and not note.cousin.words.contains(details[0])
+      expect note.cousin.words.contains(details[1]) and not note.original.words.contains(details[1])
       expect cells[3].lower_ascii() == note.feature and cells[4] == "{note.gap}"
       expect cells[5] == (if note.is_right { "Right" } else { "Missed" })
     }

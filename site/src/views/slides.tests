@@ -37,7 +37,8 @@ test "every open question looks the same, wherever its answer is and whatever it
       "[{pair[0].words} This one ←: This one←] [{pair[1].words} This one →: This one→]",
     ]
 
-    looks.add(markup_of(tab, ".teacher") + markup_of(tab, ".stage"))
+    parts = [".teacher", ".stage", ".pips > :nth-child({number + 1})"]
+    looks.add(parts.map(part => markup_of(tab, part)).join(""))
     expect tab.is_focused(css(".classroom"))
     tab.click(css(".choice.{side}"))
     wait(2s)
