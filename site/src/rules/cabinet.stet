@@ -30,7 +30,7 @@ pub fn next_specimen(lesson: Lesson, edit rng: Rng) -> Specimen {
   }
 }
 
-// The longest lesson uses about 65 of the 540 families, so this seldom needs a second try.
+// A long lesson uses about 65 of the 540 families and avoids up to 190, so this takes few tries.
 fn unshown_family(lesson: Lesson, edit rng: Rng) -> Family {
   claim not lesson.has_shown(result)
 

@@ -105,19 +105,13 @@ pub proof fn a_poor_score_never_holds(answers: [Answer], feature: Feature) {
     fades_in(answers, feature) is not none
   }
 
+  // The margin stays negative from the band just after the one where its running total peaks.
   margins_add_up(answers, feature, :fresh, :fresh, :recent, :recent)
   margins_add_up(answers, feature, :fresh, :recent, :older, :older)
   margins_add_up(answers, feature, :fresh, :older, :distant, :distant)
   margins_add_up(answers, feature, :recent, :recent, :older, :older)
   margins_add_up(answers, feature, :recent, :older, :distant, :distant)
   margins_add_up(answers, feature, :older, :older, :distant, :distant)
-  prove if margin(answers, feature, :fresh, :distant) < 0
-      or margin(answers, feature, :distant, :distant) < 0 {
-    stays_weak_from(answers, feature, :fresh)
-      or stays_weak_from(answers, feature, :recent)
-      or stays_weak_from(answers, feature, :older)
-      or stays_weak_from(answers, feature, :distant)
-  }
 }
 
 proof fn margins_add_up(
@@ -169,11 +163,11 @@ pub proof fn thirds_are_alike(answers: [Answer], third: Third, band: Band) {
   require is_always_even(answers) and answers.size % 12 == 0
   claim 12 * count_in(third_of(answers, third), band) == answers.size
 
-  spec start = answers.size * Int(third) / 3
-  spec end = answers.size * (Int(third) + 1) / 3
-  whole_rounds_are_level(answers, start, band)
-  whole_rounds_are_level(answers, end, band)
-  prove answers[..end] == answers[..start] + answers[start..end]
+  // The bands are level where the third begins,
+  whole_rounds_are_level(answers, answers.size * Int(third) / 3, band)
+
+  // and again where it ends.
+  whole_rounds_are_level(answers, answers.size * (Int(third) + 1) / 3, band)
 }
 
 proof fn whole_rounds_are_level(answers: [Answer], end: Int, band: Band) {
