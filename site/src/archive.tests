@@ -1,6 +1,6 @@
 import json
 import test_tabs { BrowserTab, css, open_tab, wait }
-import ./pupil { Pupil }
+import ./pupil { Pupil, begin }
 import ./rules/samples { marked }
 import ./rules/sitting { Answer }
 import ./rules/specimen { Feature, Form, Hue, Pattern }
@@ -147,6 +147,19 @@ test "a lesson avoids all of the 180 families on the saved list" {
   words = pupil.slides.flat_map(shown => shown.map(sight => sight.words)).join(" ")
   for name in ["beetle", "ladybird", "weevil", "scarab"] { expect not words.contains(name) }
   expect beetles.size == 180 and words.contains("shell") and words.contains("pod")
+}
+
+test "a lesson that's resumed avoids what another tab has shown in the meantime" {
+  set_time_limit(120s)
+  var first = begin()
+  first.tab.hide()
+  var second = begin()
+  second.sit(24, (_, _) => true)
+  first.tab.show()
+  first.tab.click("Resume")
+  first.sit(24, (_, _) => true)
+  expect first.names.values().filter(name => second.names.values().has(name)) == []
+  expect first.tab.texts(css(".score strong")) == ["24 of 24"]
 }
 
 test "on a small phone every screen fits, and opens at its top" {
