@@ -81,6 +81,6 @@ fn pass_time() {
   limit = if current.slide() is :study(_) { study_time } else { feedback_time }
   if @time_on_slide < limit { return }
 
-  if current.is_on_last_slide() { @sitting = none } else { current.advance() }
+  if current.is_on_last_slide() { @sitting = none } else { current.advance(archive.recent) }
   start_slide()
 }

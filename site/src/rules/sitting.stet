@@ -2,6 +2,7 @@
 import json { Json }
 import ./lesson { Lesson, Slide }
 import ./question { Band, Question, Side }
+import ./recent { Recent }
 
 // `position` counts the slides that came before the question.
 pub data Answer { key position: Size, question: Question, picked: Side }
@@ -105,10 +106,15 @@ pub fn Sitting.pick(edit self, side: Side) {
 pub fn Sitting.is_on_last_slide(self) -> Bool { @position == @lesson.slides.size - 1 }
 
 // Slides are never skipped or repeated, since that would make a recorded gap untrue.
-pub fn Sitting.advance(edit self) {
+pub fn Sitting.advance(edit self, recent: Recent) {
   spec stays = old @awaits_answer() or old @is_on_last_slide()
   claim @position == old @position + (if stays { 0 } else { 1 })
   claim @answers == old @answers and @lesson == old @lesson
+
+  // The player is never taught a family that they've met lately, even since the lesson began.
+  claim if not stays and @lesson.slides[@position] is :study(specimen) {
+    not recent.families.has(specimen.family)
+  }
 
   if not @awaits_answer() and not @is_on_last_slide() { @position += 1 }
 }
