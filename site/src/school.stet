@@ -22,11 +22,13 @@ pub live study_percent = 100 * @time_on_slide.ms() / study_time.ms()
 pub fn choose(chosen: Length) { @length = chosen }
 
 pub fn begin() {
-  @sitting = Sitting(weave(@length, Random.below(1 << 48), archive.recent))
+  @sitting = Sitting(weave(@length, new_seed(), archive.recent))
   @card = none
   @is_paused = false
   start_slide()
 }
+
+fn new_seed() -> Int { Random.below(1 << 48) }
 
 fn start_slide() {
   @time_on_slide = 0s
@@ -81,6 +83,11 @@ fn pass_time() {
   limit = if current.slide() is :study(_) { study_time } else { feedback_time }
   if @time_on_slide < limit { return }
 
-  if current.is_on_last_slide() { @sitting = none } else { current.advance(archive.recent) }
+  if current.is_on_last_slide() {
+    @sitting = none
+  } else {
+    current.advance(archive.recent, new_seed())
+  }
+
   start_slide()
 }

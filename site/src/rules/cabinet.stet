@@ -13,12 +13,12 @@ pub fn one_of<T: Copy>(choices: [T], edit rng: Rng) -> T {
 }
 
 // The varieties are drawn evenly, so a specimen and its cousin are equally likely to be taught.
-pub fn next_specimen(lesson: Lesson, edit rng: Rng) -> Specimen {
-  claim not lesson.has_shown(result.family)
+pub fn next_specimen(lesson: Lesson, avoided: [Family], edit rng: Rng) -> Specimen {
+  claim not lesson.has_shown(result.family) and not avoided.has(result.family)
 
-  var family = unshown_family(lesson, edit rng)
+  var family = unshown_family(lesson, avoided, edit rng)
   for _ in 1..candidate_count {
-    rival = unshown_family(lesson, edit rng)
+    rival = unshown_family(lesson, avoided, edit rng)
     if familiarity(lesson, rival) < familiarity(lesson, family) { family = rival }
   }
 
@@ -30,9 +30,9 @@ pub fn next_specimen(lesson: Lesson, edit rng: Rng) -> Specimen {
   }
 }
 
-// A long lesson uses about 65 of the 540 families and avoids up to 190, so this takes few tries.
-fn unshown_family(lesson: Lesson, edit rng: Rng) -> Family {
-  claim not lesson.has_shown(result)
+// A long lesson uses about 65 of the 540 families and avoids up to 370, so this takes few tries.
+fn unshown_family(lesson: Lesson, avoided: [Family], edit rng: Rng) -> Family {
+  claim not lesson.has_shown(result) and not avoided.has(result)
 
   loop {
     family = Family {
@@ -41,7 +41,7 @@ fn unshown_family(lesson: Lesson, edit rng: Rng) -> Family {
       pattern: one_of(Pattern.all, edit rng),
     }
 
-    if not lesson.has_shown(family) { return family }
+    if not lesson.has_shown(family) and not avoided.has(family) { return family }
   }
 }
 

@@ -12,6 +12,14 @@ pub fn Slide.subject(self) -> Specimen {
   }
 }
 
+// The same slide, about another specimen.
+pub fn Slide.with_subject(self, specimen: Specimen) -> Slide {
+  match self {
+    :study(_) => :study(specimen)
+    :quiz(question) => :quiz(Question { ..question, specimen })
+  }
+}
+
 pub fn Slide.asks_in(self, band: Band) -> Bool {
   claim result == (self is :quiz(question) and band.shortest <= question.gap <= band.longest)
 
@@ -102,6 +110,31 @@ pub fn Lesson.study(edit self, specimen: Specimen) {
   claim @slides == old @slides + [:study(specimen)]
 
   @slides.push(:study(specimen))
+}
+
+// Teaches `specimen` in place of the one from `family`, and asks about it if that was asked about.
+pub fn Lesson.substitute(edit self, family: Family, specimen: Specimen) {
+  proved require not @has_shown(specimen.family)
+
+  @slides = @slides.map(slide => {
+    if slide.subject().family == family { slide.with_subject(specimen) } else { slide }
+  })
+
+  // No gap has changed, so the bands are as even as they were.
+  prove every end in 0..=@slides.size {
+    every band: Band {
+      @slides[..end].count(slide => slide.asks_in(band))
+        == (old @slides)[..end].count(slide => slide.asks_in(band))
+    }
+  }
+
+  // Nor has any feature.
+  prove every band: Band {
+    every feature: Feature {
+      @slides.count(slide => slide.asks_about(band, feature))
+        == (old @slides).count(slide => slide.asks_about(band, feature))
+    }
+  }
 }
 
 // Whether the next slide could test a specimen across this gap.

@@ -1,5 +1,7 @@
 // One player's way through a lesson, and the answers that it records.
 import json { Json }
+import random
+import ./cabinet { next_specimen }
 import ./lesson { Lesson, Slide }
 import ./question { Band, Question, Side }
 import ./recent { Recent }
@@ -105,16 +107,42 @@ pub fn Sitting.pick(edit self, side: Side) {
 
 pub fn Sitting.is_on_last_slide(self) -> Bool { @position == @lesson.slides.size - 1 }
 
+// Whether two slides differ in nothing but their specimens.
+spec fn has_same_plan(slide: Slide, other: Slide) -> Bool {
+  match (slide, other) {
+    (:study(_), :study(_)) => true
+    (:quiz(ours), :quiz(theirs)) =>
+      ours.gap == theirs.gap and ours.feature == theirs.feature and ours.side == theirs.side
+    else => false
+  }
+}
+
 // Slides are never skipped or repeated, since that would make a recorded gap untrue.
-pub fn Sitting.advance(edit self, recent: Recent) {
+pub fn Sitting.advance(edit self, recent: Recent, seed: Int) {
   spec stays = old @awaits_answer() or old @is_on_last_slide()
   claim @position == old @position + (if stays { 0 } else { 1 })
-  claim @answers == old @answers and @lesson == old @lesson
+  claim @answers == old @answers
 
   // The player is never taught a family that they've met lately, even since the lesson began.
   claim if not stays and @lesson.slides[@position] is :study(specimen) {
     not recent.families.has(specimen.family)
   }
 
-  if not @awaits_answer() and not @is_on_last_slide() { @position += 1 }
+  // That may take another specimen, but it changes no slide that they've seen, and no gap.
+  claim @lesson.slides.size == old @lesson.slides.size
+  claim every at, slide in @lesson.slides {
+    if at <= old @position {
+      slide == (old @lesson).slides[at]
+    } else {
+      has_same_plan(slide, (old @lesson).slides[at])
+    }
+  }
+
+  if @awaits_answer() or @is_on_last_slide() { return }
+
+  @position += 1
+  if @slide() is :study(planned) and recent.families.has(planned.family) {
+    var rng = random.new(seed)
+    @lesson.substitute(planned.family, next_specimen(@lesson, recent.families, edit rng))
+  }
 }

@@ -1,4 +1,6 @@
 import ./samples { sample }
+import ./scheduler { weave }
+import ./specimen { Family, Form, Hue, Kind, Pattern }
 
 fn tiny_sitting() -> Sitting {
   var lesson = Lesson()
@@ -12,15 +14,35 @@ fn tiny_sitting() -> Sitting {
 test "picks outside a question, second picks and skips all do nothing" {
   var sitting = tiny_sitting()
   sitting.pick(:left)
-  for _ in 0..5 { sitting.advance(Recent {}) }
+  for _ in 0..5 { sitting.advance(Recent {}, 0) }
   expect sitting.position == 2 and sitting.answers.is_empty()
 
   sitting.pick(:right)
   sitting.pick(:left)
-  sitting.advance(Recent {})
+  sitting.advance(Recent {}, 0)
   sitting.pick(:right)
-  sitting.advance(Recent {})
+  sitting.advance(Recent {}, 0)
   expect sitting.is_on_last_slide()
   expect sitting.answers.map(answer => (answer.question.gap, answer.is_right()))
     == [(0, false), (2, true)]
+}
+
+fn families_of(kind: Kind) -> List<Family> {
+  Form.all.filter(form => form.kind == kind).flat_map(form => {
+    Hue.all.flat_map(hue => Pattern.all.map(pattern => Family { form, hue, pattern }))
+  })
+}
+
+test "a long lesson finds enough specimens, even if the whole list changes after it begins" {
+  for seed in 0..20 {
+    var sitting = Sitting(weave(:long, seed, Recent { families: families_of(:shell) }))
+    since = Recent { families: families_of(:beetle) }
+    while not sitting.is_on_last_slide() {
+      sitting.pick(:left)
+      sitting.advance(since, seed)
+      expect sitting.slide() is :quiz(_) or sitting.slide().subject().family.form.kind == :seedpod
+    }
+
+    expect sitting.answers.size == 35
+  }
 }
