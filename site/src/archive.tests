@@ -2,6 +2,7 @@ import json
 import test_tabs { BrowserTab, css, open_tab, wait }
 import ./pupil { Pupil, begin }
 import ./rules/samples { marked }
+import ./rules/scheduler { weave }
 import ./rules/sitting { Answer }
 import ./rules/specimen { Feature, Form, Hue, Pattern }
 
@@ -21,6 +22,19 @@ fn tab_with_two_cards() -> BrowserTab {
     cards: [card_of("yyyn"), card_of("ynnn")],
   }))
 
+  tab
+}
+
+// The card is from so long ago that its families are no longer on the list.
+fn tab_with_an_old_card() -> BrowserTab {
+  var answers = List<Answer>()
+  for position, slide in weave(:long, 0, Recent {}).slides {
+    if slide is :quiz(question) { answers.push(Answer { position, question, picked: :left }) }
+  }
+
+  tab = open_tab("/")
+  card = Card { finished_at: Clock.now(), answers }
+  tab.store(:local, "gradebook", json.encode(Gradebook { cards: [card] }))
   tab
 }
 
@@ -160,6 +174,23 @@ test "a lesson that's resumed avoids what another tab has shown in the meantime"
   first.sit(24, (_, _) => true)
   expect first.names.values().filter(name => second.names.values().has(name)) == []
   expect first.tab.texts(css(".score strong")) == ["24 of 24"]
+}
+
+test "a lesson avoids the specimens that were just seen on an old report card" {
+  set_time_limit(120s)
+  tab = tab_with_an_old_card()
+  tab.click(css(".past strong"))
+  var reviewed = tab.texts(css("td:nth-child(2) i"))
+  for _ in 0..2 {
+    tab.click("Next page")
+    reviewed += tab.texts(css("td:nth-child(2) i"))
+  }
+
+  tab.click("Take another lesson")
+  var pupil = Pupil { tab }
+  pupil.sit(24, (_, _) => true)
+  expect Set.of(reviewed).size == 36
+  expect pupil.names.values().filter(name => reviewed.has(name)) == []
 }
 
 test "on a small phone every screen fits, and opens at its top" {
