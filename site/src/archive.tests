@@ -1,10 +1,12 @@
 import json
+import random
 import test_tabs { BrowserTab, css, open_tab, wait }
-import ./pupil { Pupil, begin }
+import ./pupil { Pupil, attributes_in, begin }
 import ./rules/samples { marked }
 import ./rules/scheduler { weave }
 import ./rules/sitting { Answer }
-import ./rules/specimen { Feature, Form, Hue, Pattern }
+import ./rules/specimen { Feature, Form, Hue, Pattern, Specimen, Variety, on_display }
+import ./words/names { describe }
 
 with test_tabs
 
@@ -191,6 +193,38 @@ test "a lesson avoids the specimens that were just seen on an old report card" {
   pupil.sit(24, (_, _) => true)
   expect Set.of(reviewed).size == 36
   expect pupil.names.values().filter(name => reviewed.has(name)) == []
+}
+
+fn members_of(family: Family) -> List<Specimen> {
+  Variety.all.flat_map(outline => {
+    Variety.all.flat_map(color => {
+      Variety.all.map(markings => Specimen { family, outline, color, markings })
+    })
+  })
+}
+
+test "wherever the player goes, each picture is from a family that lessons will avoid" {
+  set_time_limit(120s)
+  sorters = ["Gap", "Difference", "Answer"].map(column => css("th button", text: column))
+  controls = sorters + [
+    css(".cards button"), "Next page", "Back to the start", "Take another lesson",
+    css(".choice.left"), "Pause", "Leave the lesson",
+  ]
+
+  var rng = random.new(each(0..4))
+  tab = tab_with_an_old_card()
+  for _ in 0..12 {
+    list = json.decode<Recent>(tab.stored(:local, "recent") else json.encode(Recent {}))
+    avoided = list.families + on_display.map(exhibit => exhibit.family)
+    known = Set.of(avoided.flat_map(members_of).map(describe))
+    pictures = attributes_in(tab, "main", ".picture", "aria-label")
+    expect pictures.size == tab.count(css(".picture"))
+    expect pictures.filter(words => not known.has(words)) == []
+
+    offered = controls.filter(control => tab.count(control) == 1 and tab.is_enabled(control))
+    tab.click(offered[rng.below(offered.size)])
+    wait(10s)
+  }
 }
 
 test "on a small phone every screen fits, and opens at its top" {

@@ -17,6 +17,19 @@ pub fn attribute_of(tab: BrowserTab, selector: Str, name: Str) -> Text {
   tab.attribute(css(selector), name) else panic("there's no such attribute")
 }
 
+// An attribute of each element that matches `selector`, anywhere in `holder`.
+pub fn attributes_in(tab: BrowserTab, holder: Str, selector: Str, name: Str) -> List<Text> {
+  matching = List.filled_by(tab.count(css("{holder} > {selector}")), at => {
+    attribute_of(tab, "{holder} > :nth-child({at + 1} of {selector})", name)
+  })
+
+  branches = List.filled_by(tab.count(css("{holder} > :has({selector})")), at => {
+    attributes_in(tab, "{holder} > :nth-child({at + 1} of :has({selector}))", selector, name)
+  })
+
+  matching + branches.flat_map(found => found)
+}
+
 // Either the words or the drawing would be enough to remind a player.
 fn Sight.recalls(self, other: Sight) -> Bool {
   @words == other.words or Sight { ..self, words: other.words } == other
