@@ -208,7 +208,7 @@ test "wherever the player goes, each picture is from a family that lessons will 
   sorters = ["Gap", "Difference", "Answer"].map(column => css("th button", text: column))
   controls = sorters + [
     css(".cards button"), "Next page", "Back to the start", "Take another lesson",
-    css(".choice.left"), "Pause", "Leave the lesson",
+    css(".choice.left"), "Pause",
   ]
 
   var rng = random.new(each(0..4))
@@ -221,7 +221,12 @@ test "wherever the player goes, each picture is from a family that lessons will 
     expect pictures.size == tab.count(css(".picture"))
     expect pictures.filter(words => not known.has(words)) == []
 
-    offered = controls.filter(control => tab.count(control) == 1 and tab.is_enabled(control))
+    offered: List<Text> = if tab.is_visible("Resume") {
+      ["Resume", "Leave the lesson"]
+    } else {
+      controls.filter(control => tab.count(control) == 1 and tab.is_enabled(control))
+    }
+
     tab.click(offered[rng.below(offered.size)])
     wait(10s)
   }

@@ -5,15 +5,20 @@ import ./specimen { Family }
 // This is about four standard lessons, and leaves a lesson 350 families to choose from.
 const max_families = 180
 
-// The newest is first.
+// The one that was seen last is first.
 pub data Recent { families: List<Family> = [] } where families.size <= max_families
 pub Recent is Json
 
 pub fn Recent.add(edit self, family: Family) {
-  claim @families.first() == family and @families.size == min(old @families.size + 1, 180)
+  // The others keep their order, and only the oldest is ever dropped.
+  claim @families == [family] + (old @families).filter(other => other != family).first_items(179)
 
-  // Only the oldest is ever dropped.
-  claim every at in 1..@families.size { @families[at] == (old @families)[at - 1] }
+  // Looking at the same specimens again and again pushes nothing off the list.
+  claim if (old @families).has(family) {
+    every met in old @families { @families.has(met) }
+  }
 
-  @families = [family] + @families.first_items(max_families - 1)
+  @families.retain(other => other != family)
+  @families.insert(0, family)
+  @families.truncate(max_families)
 }

@@ -1,3 +1,4 @@
+import ./samples { sample }
 import ./scheduler { weave }
 
 test "in lesson after lesson, a family only returns after 180 others" {
@@ -10,4 +11,11 @@ test "in lesson after lesson, a family only returns after 180 others" {
       recent.add(specimen.family)
     }
   }
+}
+
+test "a family that's seen again moves to the front" {
+  (coil, stag) = (sample(:coil).family, sample(:stag).family)
+  var recent = Recent {}
+  for family in [coil, stag, coil, coil] { recent.add(family) }
+  expect recent.families == [coil, stag]
 }

@@ -1,6 +1,7 @@
 // The part of a report card that goes through the questions one by one.
 import fields
 import extra/data_table { Query }
+import ../archive
 import ../rules/sitting { Answer }
 import ../rules/specimen { Feature, Specimen }
 import ../words/names { detail, latin_name }
@@ -61,6 +62,13 @@ pub view Review(answers: List<Answer>) {
 }
 
 view Exhibit(specimen: Specimen, feature: Feature, name: Str = "") {
+  // The card may be so old that its families have dropped off the list.
+  task keep_out_of_lessons {
+    restart on specimen.family
+
+    archive.remember(specimen.family)
+  }
+
   <div class="exhibit">
     <Picture specimen={specimen}/>
     <span><i>{name}</i><small>{detail(specimen, feature)}</small></span>
