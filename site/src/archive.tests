@@ -107,6 +107,26 @@ test "a lesson that's left or reloaded at its last question gets no card" {
   expect tab.is_visible("Begin the lesson") and tab.count(css(".past")) == 0
 }
 
+test "the browser asks before a reload throws a lesson's answers away" {
+  tab = open_tab("/")
+  var pupil = begin_short_lesson(tab)
+  pupil.sit(3, (_, _) => true)
+  tab.reload()
+  expect tab.browser_messages() == ["Leave site?"]
+}
+
+test "the pause notice doesn't say that a card will be lost, once it's been saved" {
+  set_time_limit(120s)
+  tab = open_tab("/")
+  var pupil = begin_short_lesson(tab)
+  pupil.sit(11, (_, _) => true)
+  pupil.answer((_, _) => true)
+  tab.click("Pause")
+  expect not tab.has_text(css("dialog"), "no report card")
+  tab.click("Leave the lesson")
+  expect tab.texts(css(".score strong")) == ["12 of 12"]
+}
+
 test "two tabs that sit lessons at the same time both keep their cards" {
   set_time_limit(120s)
   tabs = [open_tab("/"), open_tab("/")]
