@@ -127,6 +127,28 @@ test "the pause notice doesn't say that a card will be lost, once it's been save
   expect tab.texts(css(".score strong")) == ["12 of 12"]
 }
 
+test "at any stage of a lesson, the warnings about leaving match what leaving then loses" {
+  set_time_limit(120s)
+  tab = open_tab("/")
+  var pupil = begin_short_lesson(tab)
+  answered = each(0, 1, 11, 12)
+  for number in 0..answered {
+    if number > 0 { wait(2s) }
+    pupil.answer((_, _) => true)
+  }
+
+  // This is during the feedback, or on the screen that follows it.
+  wait(each(0s, 2s))
+  is_in_class = tab.is_visible("Pause")
+  if is_in_class { tab.click("Pause") }
+  was_told = is_in_class and tab.has_text(css("dialog"), "no report card")
+
+  tab.reload()
+  has_card = tab.count(css(".past strong")) == 1
+  expect was_told == not has_card
+  expect tab.browser_messages().has("Leave site?") == (answered > 0 and not has_card)
+}
+
 test "two tabs that sit lessons at the same time both keep their cards" {
   set_time_limit(120s)
   tabs = [open_tab("/"), open_tab("/")]
