@@ -1,4 +1,5 @@
 // The page's state: the lesson that's under way, and the clock that turns its slides.
+import router
 import ./archive
 import ./rules/card { Card, card_for }
 import ./rules/question { Side }
@@ -59,6 +60,13 @@ pub fn pause() { @is_paused = true }
 pub fn resume() { @is_paused = false }
 
 pub fn leave() { @sitting = none }
+
+// Answers aren't saved until the last one, and Back is only an Alt away from the left arrow.
+task ask_before_losing_answers {
+  run while @card is none and @sitting is some(current) and not current.answers.is_empty()
+
+  await router.ask_before_leaving("If you leave, this lesson gets no report card.")
+}
 
 // A slide that went by unseen would still be counted in a gap, and could still be asked about.
 task pause_when_hidden {

@@ -63,7 +63,11 @@ view CurrentSlide(sitting: Sitting) {
 
 view PauseNotice() {
   <h2>"The lesson is paused"</h2>
-  <p>"Your forgetting isn't, so don't be long. If you leave, this lesson gets no report card."</p>
+  if school.card is none {
+    <p>"Your forgetting isn't, so don't be long. If you leave, this lesson gets no report card."</p>
+  } else {
+    <p>"That was the last question, and your report card is ready."</p>
+  }
   <shortcuts.Sheet class="wide-only" commands={commands}/>
   <footer>
     <button on.click={school.leave()}>"Leave the lesson"</button>
