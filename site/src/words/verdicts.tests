@@ -31,3 +31,8 @@ test "only a large difference is put down to tiredness" {
     each(("yyyyyynnnnny", "It looks"), ("nnnyyynnyyyy", "Quite"), ("yyyyyyyyyyyn", "There's no"))
   expect stamina_summary(marked(:color, [0; 12], marks)).starts_with(opening)
 }
+
+test "one miss in nine pooled lessons isn't called flawless" {
+  expect not comment(Tally { right: 215, asked: 216 }.percent()).starts_with("Flawless")
+  expect comment(Tally { right: 216, asked: 216 }.percent()).starts_with("Flawless")
+}
