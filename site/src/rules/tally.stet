@@ -13,7 +13,13 @@ pub fn tally(answers: [Answer]) -> Tally {
 // This is from 0 to 1, and is 0 if nothing was asked.
 pub fn Tally.accuracy(self) -> F64 { F64(@right) / F64(max(@asked, 1)) }
 
-pub fn Tally.percent(self) -> Int { (100.0 * @accuracy()).round().to_int_clamped(0, 100) }
+pub fn Tally.percent(self) -> Int {
+  // Only a perfect score is 100%, and any other is out by less than one point.
+  claim (result == 100) == (@asked > 0 and @right == @asked)
+  claim if @asked > 0 { (result - 1) * @asked < 100 * @right < (result + 1) * @asked }
+
+  (100.0 * @accuracy()).round().to_int_clamped(0, 100)
+}
 
 // Wilson's 80% interval for the accuracy, which stays sensible for a handful of answers.
 pub fn Tally.likely_range(self) -> (F64, F64) {
