@@ -18,7 +18,10 @@ pub fn Tally.percent(self) -> Int {
   claim (result == 100) == (@asked > 0 and @right == @asked)
   claim if @asked > 0 { (result - 1) * @asked < 100 * @right < (result + 1) * @asked }
 
-  (100.0 * @accuracy()).round().to_int_clamped(0, 100)
+  if @asked == 0 { return 0 }
+
+  nearest = (100 * Int(@right) + @asked / 2) / @asked
+  if @right < @asked { min(nearest, 99) } else { nearest }
 }
 
 // Wilson's 80% interval for the accuracy, which stays sensible for a handful of answers.

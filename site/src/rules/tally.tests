@@ -1,4 +1,5 @@
 expect Tally { right: 2, asked: 3 }.percent() == 67
+expect Tally { right: 1, asked: 8 }.percent() == 13
 expect Tally { right: 0, asked: 0 }.percent() == 0
 
 test "the likely range is Wilson's 80% interval" {
