@@ -26,6 +26,10 @@ expect summary_of("ynnn", "ynnn", "ynnn")
 
 expect summary_of("yyyy", "nnnn", "yyyy") == "Color never took hold, even at gaps of 0–1."
 
+test "a feature that's right at the longer gaps isn't said never to have been learned" {
+  expect summary_of("yyyy", "nnyy", "yyyy") == "Color started out weak, even at gaps of 0–1."
+}
+
 test "only a large difference is put down to tiredness" {
   (marks, opening) =
     each(("yyyyyynnnnny", "It looks"), ("nnnyyynnyyyy", "Quite"), ("yyyyyyyyyyyn", "There's no"))
