@@ -31,7 +31,7 @@ pub fn fading_summary(answers: [Answer]) -> Text {
   first = first_to_fade(answers) else return "Nothing faded. Outline, color and markings all held."
   when = "at gaps of {range_of(first.band)}"
   if first.band == :fresh {
-    return "{listed(first.features)} never took hold, even {when}."
+    return "{listed(first.features)} started out weak, even {when}."
   }
 
   how = if first.features.size == Feature.all.size { "together" } else { "first" }

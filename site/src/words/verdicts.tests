@@ -24,7 +24,7 @@ expect summary_of("yyyn", "yyyy", "yyyn") == "Outline and markings faded first, 
 expect summary_of("ynnn", "ynnn", "ynnn")
   == "Outline, color and markings faded together, at gaps of 2–5."
 
-expect summary_of("yyyy", "nnnn", "yyyy") == "Color never took hold, even at gaps of 0–1."
+expect summary_of("yyyy", "nnnn", "yyyy") == "Color started out weak, even at gaps of 0–1."
 
 test "a feature that's right at the longer gaps isn't said never to have been learned" {
   expect summary_of("yyyy", "nnyy", "yyyy") == "Color started out weak, even at gaps of 0–1."
