@@ -120,3 +120,21 @@ test "the review lists every pair, with the gap that the pupil counted" {
     }
   }
 }
+
+// Opens whatever is folded away, using only the keyboard.
+fn unfold(tab: BrowserTab, section: Str) {
+  if tab.count(css("{section} summary")) == 1 { tab.press_in(css("{section} summary"), "enter") }
+}
+
+test "a question's slides, and the score at its exact gap, can be read without a mouse" {
+  set_time_limit(120s)
+  pupil = forgetful_pupil()
+  (tab, note) = (pupil.tab, pupil.notes[0])
+  unfold(tab, "#timeline")
+  expect tab.has_text(
+    css("#timeline"),
+    "slide {note.slide - note.gap - 1}, asked on slide {note.slide}",
+  )
+  unfold(tab, "#forgetting")
+  expect tab.has_text(css("#forgetting"), "right at a gap of {note.gap}")
+}
