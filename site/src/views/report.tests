@@ -1,5 +1,5 @@
 import test_tabs { BrowserTab, css }
-import ../pupil { Pupil, Sight, attribute_of, begin, difference, look_at }
+import ../pupil { Pupil, Sight, attribute_of, attributes_in, begin, difference, look_at }
 
 with test_tabs
 
@@ -137,4 +137,19 @@ test "a question's slides, and the score at its exact gap, can be read without a
   )
   unfold(tab, "#forgetting")
   expect tab.has_text(css("#forgetting"), "right at a gap of {note.gap}")
+}
+
+test "whatever a tooltip on the card says, the keyboard can bring up in the same section" {
+  set_time_limit(120s)
+  tab = forgetful_pupil().tab
+  var tip_count = 0
+  for id in attributes_in(tab, "article", "section", "id") {
+    unfold(tab, "#{id}")
+    shown = tab.texts(css("#{id}"))[0]
+    tips = attributes_in(tab, "#{id}", "[data-tip]", "data-tip")
+    expect tips.filter(tip => not shown.contains(tip)) == []
+    tip_count += tips.size
+  }
+
+  expect tip_count > 0 and tip_count == tab.count(css("[data-tip]"))
 }
