@@ -1,7 +1,8 @@
 // Accuracy against the gap. Places are percentages, so the chart stretches and its text doesn't.
 import ../rules/findings { Reading, by_exact_gap, curve }
-import ../rules/question { Band }
+import ../rules/question { Band, Gap }
 import ../rules/sitting { Answer }
+import ../rules/tally { Tally }
 import ../words/verdicts { out_of, range_of }
 
 // The scale is logarithmic, and gives each band a quarter of the width.
@@ -41,10 +42,17 @@ pub view SmallCurve(answers: List<Answer>) {
   </div>
 }
 
-fn in_words(points: [Reading]) -> Text { points.map(label).join(". ") }
+fn in_words(points: [Reading]) -> Text { points.map(dot_label).join(". ") }
 
-fn label(point: Reading) -> Text {
+pub fn dot_label(point: Reading) -> Text {
   "{out_of(point.score)} right at gaps of {range_of(point.band)}"
+}
+
+fn ring_label(gap: Gap, score: Tally) -> Text { "{out_of(score)} right at a gap of {gap}" }
+
+// The tooltips of the curve of forgetting.
+pub fn figures_of(answers: [Answer]) -> List<Text> {
+  curve(answers).map(dot_label) + by_exact_gap(answers).map(((gap, score)) => ring_label(gap, score))
 }
 
 view Axes() {
@@ -77,7 +85,7 @@ view ExactGaps(answers: List<Answer>) {
       cx="{across(F64(gap))}%"
       cy="{down(score.accuracy())}%"
       r={16 * (F64(score.asked) / F64(answers.size)).sqrt()}
-      data-tip="{out_of(score)} right at a gap of {gap}"
+      data-tip={ring_label(gap, score)}
     />
   }
 }
@@ -99,7 +107,7 @@ view Curve(points: List<Reading>) {
       cx="{across(point.mean_gap)}%"
       cy="{down(point.score.accuracy())}%"
       r="6.5"
-      data-tip={label(point)}
+      data-tip={dot_label(point)}
     />
   }
 }

@@ -1,16 +1,19 @@
 // The part of a report card that compares outline, color and markings.
-import ../rules/findings { about, first_to_fade }
+import ../rules/findings { about, curve, first_to_fade }
 import ../rules/question { Band }
 import ../rules/sitting { Answer }
 import ../rules/specimen { Feature, on_display }
 import ../rules/tally { tally }
 import ../words/verdicts { fading_summary, fate_of, out_of, title_of }
-import ./chart { SmallCurve }
+import ./chart { SmallCurve, dot_label }
 import ./picture { Picture }
-import ./section { Footnote, Section }
+import ./section { Figures, Footnote, Section }
 
 pub view Fading(answers: List<Answer>) {
   per_dot = answers.size / (Band.all.size * Feature.all.size)
+  dots = Feature.all.flat_map(feature => {
+    curve(about(answers, feature)).map(point => "{title_of(feature)}: {dot_label(point)}")
+  })
 
   <Section title="What faded first" finding={fading_summary(answers)} id="fading">
     <div class="features">
@@ -21,6 +24,7 @@ pub view Fading(answers: List<Answer>) {
       "Each dot rests on {per_dot.with_noun("question", "questions")}"
       if per_dot < 6 { ", so take this as a hint. More lessons will sharpen it." } else { "." }
     </Footnote>
+    <Figures subject="each feature" lines={dots}/>
   </Section>
 }
 

@@ -7,10 +7,10 @@ import ../rules/sitting { Answer }
 import ../rules/tally { Tally, tally }
 import ../school
 import ../words/verdicts { comment, curve_summary, out_of }
-import ./chart { ForgettingCurve }
+import ./chart { ForgettingCurve, figures_of }
 import ./fading { Fading }
 import ./review { Review }
-import ./section { Footnote, Section }
+import ./section { Figures, Footnote, Section }
 import ./teacher { Owl }
 import ./timeline { Timeline }
 
@@ -81,5 +81,6 @@ view Forgetting(answers: List<Answer>) {
       "Each red dot gathers a range of gaps, and the small rings are the exact gaps. "
       "A pale bar shows where your true accuracy probably lies (an 80% interval)."
     </Footnote>
+    <Figures subject="each dot and ring" lines={figures_of(answers)}/>
   </Section>
 }

@@ -4,7 +4,7 @@ import ../rules/sitting { Answer }
 import ../rules/tally { tally }
 import ../words/names { latin_name }
 import ../words/verdicts { out_of, stamina_summary }
-import ./section { Footnote, Section }
+import ./section { Figures, Footnote, Section }
 
 pub view Timeline(answers: List<Answer>) {
   slides = slides_through(answers)
@@ -25,6 +25,7 @@ pub view Timeline(answers: List<Answer>) {
       "Each arch runs from a specimen to its question: solid green if you were right, and dashed red if not. "
       "The questions came in fours, one from each range of gaps, so tiredness weighs on long and short gaps alike."
     </Footnote>
+    <Figures subject="each arch" lines={answers.map(arch_label)}/>
   </Section>
 }
 
@@ -32,15 +33,19 @@ fn slides_through(answers: [Answer]) -> Int {
   answers.last().map(answer => answer.position + 1) else 0
 }
 
+fn arch_label(answer: Answer) -> Text {
+  name = latin_name(answer.question.specimen.family)
+  "{name}: shown on slide {answer.studied_at() + 1}, asked on slide {answer.position + 1}"
+}
+
 view Arch(answer: Answer) {
   (from, to) = (answer.studied_at(), answer.position)
-  name = latin_name(answer.question.specimen.family)
 
   <g class.missed={not answer.is_right()}>
     <path
       class="arch"
       d="M{from} 0A{F64(to - from) / 2} {to - from + 1} 0 0 1 {to} 0"
-      data-tip="{name}: shown on slide {from + 1}, asked on slide {to + 1}"
+      data-tip={arch_label(answer)}
     />
     <path class="question" d="M{to} 0h0.001"/>
   </g>
