@@ -31,7 +31,7 @@ pub data Gradebook { cards: List<Card> = [] }
 pub Gradebook is Json
 
 pub fn Gradebook.add(edit self, card: Card) {
-  claim @cards == [card] + (old @cards).first_items(max_cards - 1)
+  claim @cards == [card] + (old @cards).first_items(49)
 
   @cards.insert(0, card)
   @cards.truncate(max_cards)

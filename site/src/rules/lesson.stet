@@ -27,6 +27,11 @@ pub fn Slide.asks_in(self, band: Band) -> Bool {
 }
 
 pub fn Slide.asks_about(self, band: Band, feature: Feature) -> Bool {
+  claim result
+    == (self is :quiz(question)
+      and band.shortest <= question.gap <= band.longest
+      and question.feature == feature)
+
   @asks_in(band) and self is :quiz(question) and question.feature == feature
 }
 
