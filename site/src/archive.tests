@@ -2,10 +2,10 @@ import json
 import random
 import test_tabs { BrowserTab, css, open_tab, wait }
 import ./pupil { Pupil, attributes_in, begin }
-import ./rules/samples { marked }
+import ./rules/samples { families_of, marked }
 import ./rules/scheduler { weave }
 import ./rules/sitting { Answer }
-import ./rules/specimen { Feature, Form, Hue, Pattern, Specimen, Variety, on_display }
+import ./rules/specimen { Feature, Specimen, Variety, on_display }
 import ./words/names { describe }
 
 with test_tabs
@@ -194,10 +194,7 @@ test "a specimen doesn't come back in a later lesson, even one that follows a re
 
 test "a lesson avoids all of the 180 families on the saved list" {
   set_time_limit(120s)
-  beetles = Form.all.filter(form => form.kind == :beetle).flat_map(form => {
-    Hue.all.flat_map(hue => Pattern.all.map(pattern => Family { form, hue, pattern }))
-  })
-
+  beetles = families_of(:beetle)
   tab = open_tab("/")
   tab.store(:local, "recent", json.encode(Recent { families: beetles }))
   var pupil = begin_short_lesson(tab)

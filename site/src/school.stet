@@ -9,7 +9,7 @@ import ./rules/sitting { Sitting }
 const study_time = 3s
 const feedback_time = 2s
 
-// Time is counted in ticks, so that a pause neither adds to a slide's time nor takes from it.
+// Time is counted in ticks, so that a pause adds less than one to a slide's time, and takes none.
 const tick = 100ms
 
 pub var length = Length.standard

@@ -12,6 +12,7 @@ pub fn one_of<T: Copy>(choices: [T], edit rng: Rng) -> T {
   choices[rng.below(choices.size)]
 }
 
+// `avoided` has families to stay away from, besides those that the lesson knows of.
 // The varieties are drawn evenly, so a specimen and its cousin are equally likely to be taught.
 pub fn next_specimen(lesson: Lesson, avoided: [Family], edit rng: Rng) -> Specimen {
   claim not lesson.has_shown(result.family) and not avoided.has(result.family)

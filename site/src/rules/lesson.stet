@@ -63,7 +63,7 @@ spec fn takes_features_in_turn(slides: [Slide], band: Band) -> Bool {
   }
 }
 
-// `met_before` has families from earlier lessons.
+// `met_before` has the families that the player had met lately when the lesson began.
 pub type Lesson { pub readonly slides: List<Slide>, pub readonly met_before: List<Family> }
   // A question's specimen was studied with exactly `gap` slides in between.
   claim every at in 0..@slides.size {
@@ -79,7 +79,7 @@ pub type Lesson { pub readonly slides: List<Slide>, pub readonly met_before: Lis
       }
     }
   }
-  // Nothing appears that the player knows from an earlier lesson, or from the first screen.
+  // Nothing appears from one of those families, or from one that's on the first screen.
   claim every slide in @slides { not @met_before.has(slide.subject().family) }
   claim every slide in @slides {
     every exhibit in on_display { exhibit.family != slide.subject().family }

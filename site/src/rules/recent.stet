@@ -1,4 +1,4 @@
-// The families that a player has met lately, which the next lesson has to avoid.
+// The families that a player has met lately, in a lesson or on a card, which lessons avoid.
 import json { Json }
 import ./specimen { Family }
 

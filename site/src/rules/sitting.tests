@@ -1,6 +1,5 @@
-import ./samples { sample }
+import ./samples { families_of, sample }
 import ./scheduler { weave }
-import ./specimen { Family, Form, Hue, Kind, Pattern }
 
 fn tiny_sitting() -> Sitting {
   var lesson = Lesson()
@@ -25,12 +24,6 @@ test "picks outside a question, second picks and skips all do nothing" {
   expect sitting.is_on_last_slide()
   expect sitting.answers.map(answer => (answer.question.gap, answer.is_right()))
     == [(0, false), (2, true)]
-}
-
-fn families_of(kind: Kind) -> List<Family> {
-  Form.all.filter(form => form.kind == kind).flat_map(form => {
-    Hue.all.flat_map(hue => Pattern.all.map(pattern => Family { form, hue, pattern }))
-  })
 }
 
 test "a long lesson finds enough specimens, even if the whole list changes after it begins" {

@@ -52,7 +52,8 @@ fn ring_label(gap: Gap, score: Tally) -> Text { "{out_of(score)} right at a gap 
 
 // The tooltips of the curve of forgetting.
 pub fn figures_of(answers: [Answer]) -> List<Text> {
-  curve(answers).map(dot_label) + by_exact_gap(answers).map(((gap, score)) => ring_label(gap, score))
+  curve(answers).map(dot_label)
+    + by_exact_gap(answers).map(((gap, score)) => ring_label(gap, score))
 }
 
 view Axes() {

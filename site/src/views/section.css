@@ -5,4 +5,4 @@ h2 { margin: 0; font-size: 1.55rem; }
 
 .figures { margin-top: 0.5rem; color: var(--ink-soft); font-size: 0.92rem; }
 .figures ul { columns: 17rem; margin: 0; padding: 0; list-style: none; }
-.figures li { margin: 0; break-inside: avoid; }
+.figures li { margin: 0 0 0.3rem; line-height: 1.25; break-inside: avoid; }
