@@ -121,7 +121,7 @@ spec fn has_same_plan(slide: Slide, other: Slide) -> Bool {
 pub fn Sitting.advance(edit self, recent: Recent, seed: Int) {
   spec stays = old @awaits_answer() or old @is_on_last_slide()
   claim @position == old @position + (if stays { 0 } else { 1 })
-  claim @answers == old @answers
+  claim @answers == old @answers and @lesson.met_before == old @lesson.met_before
 
   // The player is never taught a family that they've met lately, even since the lesson began.
   claim if not stays and @lesson.slides[@position] is :study(specimen) {
