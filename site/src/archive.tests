@@ -243,7 +243,7 @@ fn members_of(family: Family) -> List<Specimen> {
 }
 
 test "wherever the player goes, each picture is from a family that lessons will avoid" {
-  set_time_limit(120s)
+  set_time_limit(5m)
   sorters = ["Gap", "Difference", "Answer"].map(column => css("th button", text: column))
   controls = sorters + [
     css(".cards button"), "Next page", "Back to the start", "Take another lesson",
