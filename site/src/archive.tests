@@ -28,7 +28,7 @@ fn tab_with_two_cards() -> BrowserTab {
 }
 
 // The card is from so long ago that its families are no longer on the list.
-fn tab_with_an_old_card() -> BrowserTab {
+pub fn tab_with_an_old_card() -> BrowserTab {
   var answers = List<Answer>()
   for position, slide in weave(:long, 0, Recent {}).slides {
     if slide is :quiz(question) { answers.push(Answer { position, question, picked: :left }) }
@@ -40,7 +40,7 @@ fn tab_with_an_old_card() -> BrowserTab {
   tab
 }
 
-fn begin_short_lesson(tab: BrowserTab) -> Pupil {
+pub fn begin_short_lesson(tab: BrowserTab) -> Pupil {
   tab.click(css("strong", text: "12 questions"))
   tab.click("Begin the lesson")
   Pupil { tab }
