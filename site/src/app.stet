@@ -8,7 +8,7 @@ import ./views/welcome { Welcome }
 // These hold for every handler and task on the page.
 claim never uses archive.file except [school.pick]
 claim before archive.erase_cards() { dialog.confirm returned true }
-claim never uses Storage.set except [archive.file, archive.erase_cards, archive.remember]
+claim never uses Storage.set except [archive.file, archive.erase_cards, archive.remember, archive.count]
 
 task open_each_screen_at_its_top {
   restart on school.sitting is none, school.card is none

@@ -2,7 +2,8 @@
 import storage
 import ./rules/card { Card, Gradebook }
 import ./rules/recent { Recent }
-import ./rules/specimen { Family }
+import ./rules/seen { Seen }
+import ./rules/specimen { Family, Specimen }
 
 live saved_gradebook = storage.slot("gradebook", Gradebook {})
 pub live gradebook = @saved_gradebook.value
@@ -10,8 +11,13 @@ pub live gradebook = @saved_gradebook.value
 live saved_recent = storage.slot("recent", Recent {})
 pub live recent = @saved_recent.value
 
+live saved_seen = storage.slot("seen", Seen())
+pub live seen = @saved_seen.value
+
 pub fn file(card: Card) { @saved_gradebook.change(book => book.add(card)) }
 
 pub fn erase_cards() { @saved_gradebook.set(Gradebook {}) }
 
 pub fn remember(family: Family) { @saved_recent.change(met => met.add(family)) }
+
+pub fn count(specimen: Specimen) { @saved_seen.change(counted => counted.add(specimen)) }

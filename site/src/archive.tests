@@ -242,7 +242,7 @@ fn members_of(family: Family) -> List<Specimen> {
   })
 }
 
-test "wherever the player goes, each picture is from a family that lessons will avoid" {
+test "wherever the player goes, each picture is counted, and lessons will avoid its family" {
   set_time_limit(5m)
   sorters = ["Gap", "Difference", "Answer"].map(column => css("th button", text: column))
   controls = sorters + [
@@ -254,8 +254,10 @@ test "wherever the player goes, each picture is from a family that lessons will 
   tab = tab_with_an_old_card()
   for _ in 0..12 {
     list = json.decode<Recent>(tab.stored(:local, "recent") else json.encode(Recent {}))
-    avoided = list.families + on_display.map(exhibit => exhibit.family)
-    known = Set.of(avoided.flat_map(members_of).map(describe))
+    saved = json.decode<Seen>(tab.stored(:local, "seen") else json.encode(Seen()))
+    counted = list.families.flat_map(members_of).filter(member => saved.has(member))
+      + on_display.flat_map(exhibit => members_of(exhibit.family))
+    known = Set.of(counted.map(describe))
     pictures = attributes_in(tab, "main", ".picture", "aria-label")
     expect pictures.size == tab.count(css(".picture"))
     expect pictures.filter(words => not known.has(words)) == []

@@ -33,8 +33,14 @@ fn new_seed() -> Int { Random.below(1 << 48) }
 
 fn start_slide() {
   @time_on_slide = 0s
-  if @sitting is some(current) and current.slide() is :study(specimen) {
-    archive.remember(specimen.family)
+  current = @sitting else return
+  specimen = current.slide().subject()
+  if current.slide() is :study(_) { archive.remember(specimen.family) }
+  archive.count(specimen)
+
+  // A cousin is counted as soon as its specimen is shown, so that no other tab uses it meanwhile.
+  if current.lesson.feature_tested(specimen) is some(feature) {
+    archive.count(specimen.cousin(feature))
   }
 }
 

@@ -142,6 +142,20 @@ pub fn Lesson.substitute(edit self, family: Family, specimen: Specimen) {
   }
 }
 
+// How this specimen's cousin will differ, if it's asked about at all.
+pub fn Lesson.feature_tested(self, specimen: Specimen) -> Feature? {
+  claim (result is none) == (every slide in @slides { not tests(slide, specimen) })
+  claim every slide in @slides {
+    if slide is :quiz(question) and question.specimen == specimen { result == question.feature }
+  }
+
+  for slide in @slides {
+    if slide is :quiz(question) and question.specimen == specimen { return question.feature }
+  }
+
+  none
+}
+
 // Whether the next slide could test a specimen across this gap.
 pub fn Lesson.can_ask(self, gap: Gap) -> Bool {
   at = @slides.size - gap - 1

@@ -62,11 +62,12 @@ pub view Review(answers: List<Answer>) {
 }
 
 view Exhibit(specimen: Specimen, feature: Feature, name: Str = "") {
-  // The card may be so old that its families have dropped off the list.
+  // The card may be older than the list of families, or than the count of specimens.
   task keep_out_of_lessons {
-    restart on specimen.family
+    restart on specimen
 
     archive.remember(specimen.family)
+    archive.count(specimen)
   }
 
   <div class="exhibit">
