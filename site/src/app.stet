@@ -8,7 +8,15 @@ import ./views/welcome { Welcome }
 // These hold for every handler and task on the page.
 claim never uses archive.file except [school.pick]
 claim before archive.erase_cards() { dialog.confirm returned true }
-claim never uses Storage.set except [archive.file, archive.erase_cards, archive.remember, archive.count]
+claim before archive.count_afresh() { school.agrees_to_count_afresh returned true }
+
+claim never uses Storage.set except [
+  archive.file,
+  archive.erase_cards,
+  archive.remember,
+  archive.count,
+  archive.count_afresh,
+]
 
 task open_each_screen_at_its_top {
   restart on school.sitting is none, school.card is none
@@ -24,4 +32,5 @@ view Page() {
   } else {
     <Welcome/>
   }
+  <dialog.ConfirmDialog/>
 }

@@ -20,4 +20,6 @@ pub fn erase_cards() { @saved_gradebook.set(Gradebook {}) }
 
 pub fn remember(family: Family) { @saved_recent.change(met => met.add(family)) }
 
+pub fn count_afresh() { @saved_seen.set(Seen()) }
+
 pub fn count(specimen: Specimen) { @saved_seen.change(counted => counted.add(specimen)) }

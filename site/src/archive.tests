@@ -5,7 +5,7 @@ import ./pupil { Pupil, attributes_in, begin }
 import ./rules/samples { families_of, marked }
 import ./rules/scheduler { weave }
 import ./rules/sitting { Answer }
-import ./rules/specimen { Feature, Specimen, Variety, on_display }
+import ./rules/specimen { Feature, members_of, on_display }
 import ./words/names { describe }
 
 with test_tabs
@@ -232,14 +232,6 @@ test "a lesson avoids the specimens that were just seen on an old report card" {
   pupil.sit(24, (_, _) => true)
   expect Set.of(reviewed).size == 36
   expect pupil.names.values().filter(name => reviewed.has(name)) == []
-}
-
-fn members_of(family: Family) -> List<Specimen> {
-  Variety.all.flat_map(outline => {
-    Variety.all.flat_map(color => {
-      Variety.all.map(markings => Specimen { family, outline, color, markings })
-    })
-  })
 }
 
 test "wherever the player goes, each picture is counted, and lessons will avoid its family" {

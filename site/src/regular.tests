@@ -1,8 +1,12 @@
 // A regular, who takes lesson after lesson in one browser and never forgets a picture.
+import json
 import random
 import test_tabs { BrowserTab, css, open_tab, wait }
 import ./archive { begin_short_lesson, tab_with_an_old_card }
-import ./pupil { attributes_in }
+import ./pupil { Pupil, attributes_in, begin }
+import ./rules/samples { all_but, families_of }
+import ./rules/specimen { all_families, members_of }
+import ./words/names { describe }
 
 with test_tabs
 
@@ -103,4 +107,125 @@ test "whatever a regular has done, a cousin is new and its specimen was only on 
       }
     }
   }
+}
+
+const notice = "You've been through the whole collection"
+
+// Makes it as if the regular had seen all but `count` families of shells.
+fn Regular.use_up(edit self, tab: BrowserTab, count: Int) {
+  spared = families_of(:shell).first_items(count).list()
+  tab.store(:local, "seen", json.encode(all_but(spared)))
+  @seen.extend(
+    all_families().filter(family => not spared.has(family)).flat_map(members_of).map(describe)
+  )
+}
+
+test "a regular is told once that the collection has run out, and then has a whole lesson" {
+  set_time_limit(120s)
+  tab = open_tab("/")
+  var regular = Regular {}
+  regular.use_up(tab, 120)
+  tab.click("Begin the lesson")
+  while not tab.is_visible(notice) {
+    regular.sit(tab)
+    tab.click("Take another lesson")
+  }
+
+  expect regular.paired.size >= 48
+  expect tab.has_text(css("dialog"), "may now return")
+  wait(1m)
+  expect tab.count(css(".stage")) == 0
+  tab.click("Carry on")
+  var pupil = Pupil { tab }
+  pupil.sit(24, (_, _) => true)
+  for (shortest, longest) in [(0, 1), (2, 5), (6, 13), (14, 29)] {
+    features = pupil.notes.filter(note => shortest <= note.gap <= longest).map(note => note.feature)
+    expect features.sorted() == ["color", "color", "markings", "markings", "outline", "outline"]
+  }
+
+  // The families that were met just before the notice are still avoided.
+  pictured = pupil.slides.flat_map(shown => shown.map(sight => sight.words))
+  expect not regular.paired.has_any(Set.of(pictured))
+
+  tab.reload()
+  tab.click("Begin the lesson")
+  expect tab.is_visible("Slide 1") and not tab.is_visible(notice)
+}
+
+test "nothing is counted afresh until the player carries on, and a shorter lesson may still fit" {
+  tab = open_tab("/")
+  var regular = Regular {}
+  regular.use_up(tab, 40)
+  tab.click(css("strong", text: "36 questions"))
+  tab.click("Begin the lesson")
+  tab.reload()
+  tab.click(css("strong", text: "36 questions"))
+  tab.click("Begin the lesson")
+  tab.click("Not now")
+  _ = begin_short_lesson(tab)
+  regular.sit(tab)
+  expect regular.paired.size == 24
+}
+
+test "two tabs that sit lessons at the same time share no specimen, even when few are left" {
+  set_time_limit(120s)
+  tabs = [open_tab("/"), open_tab("/")]
+  var regular = Regular {}
+  regular.use_up(tabs[0], 110)
+  for tab in tabs { _ = begin_short_lesson(tab) }
+  while tabs.any(tab => tab.count(css(".stage")) == 1) {
+    for tab in tabs.filter(open => open.count(css(".stage")) == 1) {
+      tab.store(:local, "recent", none)
+      for other in tabs.filter(open => open != tab and open.is_visible("Pause")) {
+        if not other.is_visible("Resume") { other.click("Pause") }
+      }
+
+      if tab.is_visible("Resume") { tab.click("Resume") }
+      regular.watch(tab)
+    }
+  }
+
+  expect regular.paired.size == 48
+}
+
+test "a lesson stops to say so, if another tab has used up the collection since it began" {
+  set_time_limit(120s)
+  var pupil = begin()
+  tab = pupil.tab
+  pupil.sit(2, (_, _) => true)
+  tab.store(:local, "seen", json.encode(all_but([])))
+  while not tab.is_visible(notice) {
+    tab.press("left")
+    wait(3s)
+  }
+
+  stopped_on = tab.texts(css("h1"))
+  tab.click("Not now")
+  tab.click("Resume")
+  wait(1m)
+  expect tab.texts(css("h1")) == stopped_on and tab.count(css(".picture")) == 0
+  tab.click("Carry on")
+  while tab.count(css(".stage")) == 1 {
+    tab.press("left")
+    wait(10s)
+  }
+
+  expect tab.has_text(css(".score"), "of 24")
+}
+
+test "when storage is full, the count still starts afresh, and lasts until a reload" {
+  set_time_limit(120s)
+  tab = open_tab("/")
+  tab.store(:local, "seen", json.encode(all_but([])))
+  tab.set_storage_full(true)
+  _ = begin_short_lesson(tab)
+  tab.click("Carry on")
+  var regular = Regular {}
+  for _ in 0..4 {
+    regular.sit(tab)
+    tab.store(:local, "recent", none)
+    tab.click("Take another lesson")
+  }
+
+  expect regular.paired.size == 96
 }

@@ -1,6 +1,8 @@
 // The page's state: the lesson that's under way, and the clock that turns its slides.
 import router
+import widgets/dialog
 import ./archive
+import ./rules/cabinet { restocked }
 import ./rules/card { Card, card_for }
 import ./rules/question { Side }
 import ./rules/scheduler { Length, weave }
@@ -22,11 +24,30 @@ pub live study_percent = 100 * @time_on_slide.ms() / study_time.ms()
 
 pub fn choose(chosen: Length) { @length = chosen }
 
-pub fn begin() {
-  @sitting = Sitting(weave(@length, new_seed(), archive.recent))
-  @card = none
-  @is_paused = false
-  start_slide()
+pub action begin() {
+  skip if running
+
+  loop {
+    planned = weave(@length, new_seed(), archive.recent)
+    if restocked(planned, archive.seen, new_seed()) is some(lesson) {
+      @sitting = Sitting(lesson)
+      @card = none
+      @is_paused = false
+      return start_slide()
+    }
+
+    if not await agrees_to_count_afresh() { return }
+    archive.count_afresh()
+  }
+}
+
+pub fn agrees_to_count_afresh() -> Bool {
+  await dialog.confirm(
+    "You've been through the whole collection",
+    detail: "Too few new specimens are left for this lesson. If you carry on, specimens that you've seen before may now return, and I shall count afresh.",
+    accept: "Carry on",
+    decline: "Not now",
+  )
 }
 
 fn new_seed() -> Int { Random.below(1 << 48) }
@@ -93,15 +114,28 @@ task run_clock {
 
 fn pass_time() {
   edit current = @sitting else return
-  @time_on_slide += tick
   limit = if current.slide() is :study(_) { study_time } else { feedback_time }
-  if @time_on_slide < limit { return }
+  if @time_on_slide + tick < limit {
+    @time_on_slide += tick
+    return
+  }
 
   if current.is_on_last_slide() {
     @sitting = none
-  } else {
-    current.advance(archive.recent, new_seed())
+  } else if not current.advance(archive.recent, archive.seen, new_seed()) {
+    return interrupt()
   }
 
   start_slide()
+}
+
+// Another tab has taken the last specimens since this lesson began.
+action interrupt() {
+  skip if running
+
+  pause()
+  if await agrees_to_count_afresh() {
+    archive.count_afresh()
+    resume()
+  }
 }

@@ -39,10 +39,20 @@ spec fn tests(slide: Slide, specimen: Specimen) -> Bool {
   slide is :quiz(question) and question.specimen == specimen
 }
 
-spec fn shows(slide: Slide, specimen: Specimen) -> Bool {
+pub spec fn shows(slide: Slide, specimen: Specimen) -> Bool {
   match slide {
     :study(studied) => studied == specimen
     :quiz(question) => question.shown_on(:left) == specimen or question.shown_on(:right) == specimen
+  }
+}
+
+// Whether two slides differ in nothing but their specimens.
+pub spec fn has_same_plan(slide: Slide, other: Slide) -> Bool {
+  match (slide, other) {
+    (:study(_), :study(_)) => true
+    (:quiz(ours), :quiz(theirs)) =>
+      ours.gap == theirs.gap and ours.feature == theirs.feature and ours.side == theirs.side
+    else => false
   }
 }
 

@@ -1,7 +1,8 @@
 // Values that the tests of several files share.
 import ./question { Gap, Question }
+import ./seen { Seen }
 import ./sitting { Answer }
-import ./specimen { Family, Feature, Form, Hue, Kind, Pattern, Specimen }
+import ./specimen { Family, Feature, Form, Kind, Specimen, all_families, members_of }
 
 pub fn sample(form: Form) -> Specimen {
   family = Family { form, hue: :red, pattern: :spots }
@@ -9,9 +10,17 @@ pub fn sample(form: Form) -> Specimen {
 }
 
 pub fn families_of(kind: Kind) -> List<Family> {
-  Form.all.filter(form => form.kind == kind).flat_map(form => {
-    Hue.all.flat_map(hue => Pattern.all.map(pattern => Family { form, hue, pattern }))
-  })
+  all_families().filter(family => family.form.kind == kind)
+}
+
+// The count of someone who has seen the whole collection, apart from these families.
+pub fn all_but(spared: [Family]) -> Seen {
+  var seen = Seen()
+  for family in all_families().filter(other => not spared.has(other)) {
+    for specimen in members_of(family) { seen.add(specimen) }
+  }
+
+  seen
 }
 
 // Makes an answer for each gap, which is right if its letter in `marks` is "y".

@@ -92,7 +92,7 @@ fn add_question(edit lesson: Lesson, band: Band, edit rng: Rng) {
   while rng.chance(chance_of_another_specimen) or open_gaps(lesson, band).is_empty() {
     invariant every other: Band { lesson.asked_in(other) == (old lesson).asked_in(other) }
 
-    lesson.study(next_specimen(lesson, [], edit rng))
+    lesson.study(next_specimen(lesson, edit rng))
   }
 
   gap = one_of(open_gaps(lesson, band), edit rng)

@@ -1,3 +1,4 @@
+import ./cabinet { whole_course }
 import ./question { Question }
 
 // Each question of a lesson, with the position of its slide.
@@ -10,11 +11,17 @@ fn questions(lesson: Lesson) -> List<(Int, Question)> {
   found
 }
 
-// A regular's lessons follow one another, so all but the first few have 180 families to avoid.
-type Player = newcomer | regular
+// A regular's lessons follow one another, so all but the first few have 180 families to avoid. A
+// collector's do too, and they have the specimens that were seen before swapped for others.
+type Player = newcomer | regular | collector
 
 fn many_lessons(count: Int, length: Length, player: Player) -> List<Lesson> {
   var lessons = List<Lesson>(), recent = Recent {}
+  if player == :collector {
+    while lessons.size < count { lessons += whole_course(length, lessons.size) }
+    return lessons.first_items(count).list()
+  }
+
   for seed in 0..count {
     lesson = weave(length, seed, recent)
     for slide in lesson.slides {

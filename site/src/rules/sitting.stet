@@ -1,10 +1,12 @@
 // One player's way through a lesson, and the answers that it records.
 import json { Json }
 import random
-import ./cabinet { next_specimen }
-import ./lesson { Lesson, Slide }
+import ./cabinet { is_all_new, renew }
+import ./lesson { Lesson, Slide, has_same_plan }
 import ./question { Band, Question, Side }
 import ./recent { Recent }
+import ./seen { Seen }
+import ./specimen { Feature, Specimen }
 
 // `position` counts the slides that came before the question.
 pub data Answer { key position: Size, question: Question, picked: Side }
@@ -107,28 +109,32 @@ pub fn Sitting.pick(edit self, side: Side) {
 
 pub fn Sitting.is_on_last_slide(self) -> Bool { @position == @lesson.slides.size - 1 }
 
-// Whether two slides differ in nothing but their specimens.
-spec fn has_same_plan(slide: Slide, other: Slide) -> Bool {
-  match (slide, other) {
-    (:study(_), :study(_)) => true
-    (:quiz(ours), :quiz(theirs)) =>
-      ours.gap == theirs.gap and ours.feature == theirs.feature and ours.side == theirs.side
-    else => false
-  }
-}
-
 // Slides are never skipped or repeated, since that would make a recorded gap untrue.
-pub fn Sitting.advance(edit self, recent: Recent, seed: Int) {
-  spec stays = old @awaits_answer() or old @is_on_last_slide()
+// Returns false, and stays where it is, if another tab has used up all that could come next.
+pub fn Sitting.advance(edit self, recent: Recent, seen: Seen, seed: Int) -> Bool {
+  spec stays = old @awaits_answer() or old @is_on_last_slide() or not result
   claim @position == old @position + (if stays { 0 } else { 1 })
   claim @answers == old @answers and @lesson.met_before == old @lesson.met_before
 
-  // The player is never taught a family that they've met lately, even since the lesson began.
+  // The player is never taught a family that they've met lately, even since the lesson began. Nor
+  // have they ever seen the specimen, or the cousin that it will be up against.
   claim if not stays and @lesson.slides[@position] is :study(specimen) {
-    not recent.families.has(specimen.family)
+    not recent.families.has(specimen.family) and every slide in @lesson.slides {
+      if slide.subject() == specimen { is_all_new(slide, seen) }
+    }
   }
 
-  // That may take another specimen, but it changes no slide that they've seen, and no gap.
+  // It only gives up if each specimen that it could teach has been seen, or has a cousin that has.
+  claim if not result {
+    every specimen: Specimen {
+      recent.families.has(specimen.family)
+        or @lesson.has_shown(specimen.family)
+        or seen.has(specimen)
+        or any feature: Feature { seen.has(specimen.cousin(feature)) }
+    }
+  }
+
+  // It may take another specimen, but it changes no slide that they've seen, and no gap.
   claim @lesson.slides.size == old @lesson.slides.size
   claim every at, slide in @lesson.slides {
     if at <= old @position {
@@ -138,11 +144,10 @@ pub fn Sitting.advance(edit self, recent: Recent, seed: Int) {
     }
   }
 
-  if @awaits_answer() or @is_on_last_slide() { return }
+  if @awaits_answer() or @is_on_last_slide() { return true }
 
+  var rng = random.new(seed)
+  if not renew(edit @lesson, @position + 1, recent.families, seen, edit rng) { return false }
   @position += 1
-  if @slide() is :study(planned) and recent.families.has(planned.family) {
-    var rng = random.new(seed)
-    @lesson.substitute(planned.family, next_specimen(@lesson, recent.families, edit rng))
-  }
+  true
 }

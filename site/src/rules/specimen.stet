@@ -39,6 +39,24 @@ pub Family is Json
 pub data Specimen { family: Family, outline: Variety, color: Variety, markings: Variety }
 pub Specimen is Json
 
+pub fn all_families() -> List<Family> {
+  claim every family: Family { result.has(family) }
+
+  Form.all.flat_map(form => {
+    Hue.all.flat_map(hue => Pattern.all.map(pattern => Family { form, hue, pattern }))
+  })
+}
+
+pub fn members_of(family: Family) -> List<Specimen> {
+  claim every specimen: Specimen { result.has(specimen) == (specimen.family == family) }
+
+  Variety.all.flat_map(outline => {
+    Variety.all.flat_map(color => {
+      Variety.all.map(markings => Specimen { family, outline, color, markings })
+    })
+  })
+}
+
 // The one thing that sets a cousin apart.
 pub type Feature = outline | color | markings
 pub Feature is Json

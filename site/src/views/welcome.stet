@@ -1,5 +1,4 @@
 // The first screen.
-import widgets/dialog
 import ../archive
 import ../rules/scheduler { Length }
 import ../rules/specimen { on_display }
@@ -28,7 +27,6 @@ pub view Welcome() {
     </div>
     if not archive.gradebook.cards.is_empty() { <PastCards/> }
     <Steps/>
-    <dialog.ConfirmDialog/>
   </main>
 }
 
