@@ -40,3 +40,15 @@ test "one miss in nine pooled lessons isn't called flawless" {
   expect not comment(Tally { right: 215, asked: 216 }.percent()).starts_with("Flawless")
   expect comment(Tally { right: 216, asked: 216 }.percent()).starts_with("Flawless")
 }
+
+test "two slips in color, in a lesson of 24 questions, aren't reported as forgetting" {
+  gaps: List<Gap> = [0, 1, 2, 5, 6, 13, 14, 29]
+  answers = marked(:outline, gaps, "yyyyyyyy")
+    + marked(:color, gaps, "yyyyynyn")
+    + marked(:markings, gaps, "yyyyyyyy")
+  expect fading_summary(answers)
+    == "Too early to tell. Color may have faded first, at gaps of 6–13."
+  expect fate_of(answers, :color) == "May have faded at 6–13"
+  expect curve_summary(answers)
+    == "Your accuracy was 100% with 0–1 slides in between, and 83% with 14–29. Chance could explain the difference."
+}
