@@ -1,4 +1,6 @@
-import ../rules/question { Gap }
+import random
+import ../rules/cabinet { one_of }
+import ../rules/question { Gap, Question }
 import ../rules/samples { marked }
 
 test "the summary only speaks of a fall when there was one" {
@@ -51,4 +53,69 @@ test "two slips in color, in a lesson of 24 questions, aren't reported as forget
   expect fate_of(answers, :color) == "May have faded at 6–13"
   expect curve_summary(answers)
     == "Your accuracy was 100% with 0–1 slides in between, and 83% with 14–29. Chance could explain the difference."
+}
+
+// This is the textbook's formula, which the card doesn't use.
+fn wilson(answers: [Answer], z: F64) -> (F64, F64) {
+  n = F64(answers.size)
+  p = F64(answers.count(answer => answer.picked == answer.question.side)) / n
+  spread = z * (p * (1.0 - p) / n + z * z / (4.0 * n * n)).sqrt()
+  center = p + z * z / (2.0 * n)
+  ((center - spread) / (1.0 + z * z / n), (center + spread) / (1.0 + z * z / n))
+}
+
+// The answers of a short lesson, a longer one or a pool, from a player who has some knack for each
+// feature, and may lose some of it with each band.
+fn drawn_answers(seed: u32) -> List<Answer> {
+  var rng = random.new(seed), answers = List<Answer>()
+  per_dot = one_of([1, 2, 3, 5, 10, 30], edit rng)
+  for feature in Feature.all {
+    (knack, loss) = (one_of([0.5, 0.85, 1.0], edit rng), one_of([0.0, 0.0, 0.15], edit rng))
+    for band in Band.all {
+      for _ in 0..per_dot {
+        mark = if rng.chance(knack - loss * F64(Int(band))) { "y" } else { "n" }
+        answers += marked(feature, [one_of([band.shortest, band.longest], edit rng)], mark)
+      }
+    }
+  }
+
+  answers
+}
+
+test "a feature is said outright to have faded just when that's clear" (seed: u32) {
+  answers = drawn_answers(seed)
+  summary = fading_summary(answers).lower_ascii()
+  var clear = List<Feature>()
+  for feature in Feature.all {
+    band = fades_in(answers, feature) else continue
+    onward = answers.filter(
+      answer => answer.question.feature == feature and answer.question.gap >= band.shortest
+    )
+    is_clear = wilson(onward, 1.96).1 < 0.75
+    if is_clear { clear.push(feature) }
+    expect fate_of(answers, feature).starts_with("May ") == not is_clear
+  }
+
+  first = first_to_fade(answers) else return
+  certain = first.features.filter(feature => clear.has(feature))
+  named = Feature.all.filter(feature => summary.contains(feature.name))
+  expect named == (if certain.is_empty() { first.features } else { certain })
+  expect summary.starts_with("too early to tell. ") == certain.is_empty()
+  expect summary.contains(" may have ") == certain.is_empty()
+}
+
+test "the curve is said to fall or rise just when its first and last bars are apart" (seed: u32) {
+  // Turning the gaps around makes a player who improves.
+  answers = drawn_answers(seed).map(answer => {
+    if seed % 2 == 0 { return answer }
+    gap = Band.all[3 - Int(answer.question.band())].shortest
+    Answer { ..answer, question: Question { ..answer.question, gap } }
+  })
+
+  near = wilson(answers.filter(answer => answer.question.gap <= 1), 1.2816)
+  far = wilson(answers.filter(answer => answer.question.gap >= 14), 1.2816)
+  summary = curve_summary(answers)
+  expect summary.contains("fell to") == (far.1 < near.0)
+  expect summary.contains("rose to") == (near.1 < far.0)
+  expect summary.contains("Chance could") == (near != far and far.1 >= near.0 and near.1 >= far.0)
 }
