@@ -129,6 +129,20 @@ proof fn margins_add_up(
     == margin(answers, feature, first, middle) + margin(answers, feature, next, last)
 }
 
+// A fade is clear if the feature is clearly weak in that band and all the longer ones together.
+pub fn has_clearly_faded(answers: [Answer], feature: Feature) -> Bool {
+  claim if result { fades_in(answers, feature) is not none }
+  claim every score: Tally {
+    if fades_in(answers, feature) is some(band)
+        and is_score_of(score, about(answers, feature), band.shortest, 29) {
+      result == score.is_clearly_weak()
+    }
+  }
+
+  band = fades_in(answers, feature) else return false
+  tally(between(about(answers, feature), band, :distant)).is_clearly_weak()
+}
+
 // There are several features if they faded in the same band.
 pub data Fading { band: Band, features: List<Feature> }
 
@@ -149,6 +163,19 @@ pub fn first_to_fade(answers: [Answer]) -> Fading? {
   }
 
   none
+}
+
+// The features that the card says outright were the first to fade, and highlights.
+pub fn clearly_first(answers: [Answer]) -> List<Feature> {
+  claim every feature: Feature {
+    result.has(feature)
+      == (first_to_fade(answers) is some(first)
+        and first.features.has(feature)
+        and has_clearly_faded(answers, feature))
+  }
+
+  first = first_to_fade(answers) else return []
+  first.features.filter(feature => has_clearly_faded(answers, feature))
 }
 
 pub type Third = first | middle | last

@@ -32,3 +32,20 @@ pub fn Tally.likely_range(self) -> (F64, F64) {
   margin = z * (F64(@right) * (1.0 - @accuracy()) + z * z / 4.0).sqrt() / total
   (center - margin, center + margin)
 }
+
+// Whether the two scores' likely ranges are apart, with this one's the lower.
+pub fn Tally.is_likely_below(self, other: Tally) -> Bool {
+  @likely_range().1 < other.likely_range().0
+}
+
+// Whether Wilson's 95% interval lies wholly under 75%. That's so when the score is more than 1.96
+// standard deviations below that of a player who knows three in four, whose variance is 3/16 for
+// each answer. Comparing the squares keeps this in whole numbers.
+pub fn Tally.is_clearly_weak(self) -> Bool {
+  // One slip is never enough, and nor is a score of 75%. Missing all of two or more always is.
+  claim if result { @asked - @right >= 2 and 4 * @right < 3 * @asked }
+  claim if @right == 0 and @asked >= 2 { result }
+
+  quarters_short = 3 * Int(@asked) - 4 * Int(@right)
+  quarters_short > 0 and (100 * quarters_short).pow(2) > 196 * 196 * 3 * Int(@asked)
+}

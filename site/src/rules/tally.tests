@@ -12,3 +12,15 @@ test "the likely range holds the accuracy, and stays between 0 and 1" (right: u8
   (low, high) = score.likely_range()
   expect 0.0 <= low.round_to(9) <= score.accuracy() <= high.round_to(9) <= 1.0
 }
+
+// A pool has at most 51 cards, each with 12 questions on a feature.
+test "a score is clearly weak just when Wilson's 95% interval ends under 75%" {
+  for asked in 1..=612 {
+    for right in 0..=asked {
+      (n, p, z) = (F64(asked), F64(right) / F64(asked), 1.959964)
+      spread = z * (p * (1.0 - p) / n + z * z / (4.0 * n * n)).sqrt()
+      top = (p + z * z / (2.0 * n) + spread) / (1.0 + z * z / n)
+      expect Tally { right, asked }.is_clearly_weak() == (top < 0.75)
+    }
+  }
+}

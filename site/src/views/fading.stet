@@ -1,5 +1,5 @@
 // The part of a report card that compares outline, color and markings.
-import ../rules/findings { about, curve, first_to_fade }
+import ../rules/findings { about, clearly_first, curve }
 import ../rules/question { Band }
 import ../rules/sitting { Answer }
 import ../rules/specimen { Feature, on_display }
@@ -21,6 +21,7 @@ pub view Fading(answers: List<Answer>) {
     </div>
     <Footnote>
       "A feature has faded once its score drops below 75%, and stays there as the longer gaps are counted in. "
+      "“May have” and “may be” mean that it dropped, but on so few answers, or by so little, that it could just be bad luck. "
       "Each dot rests on {per_dot.with_noun("question", "questions")}"
       if per_dot < 6 { ", so take this as a hint. More lessons will sharpen it." } else { "." }
     </Footnote>
@@ -30,7 +31,7 @@ pub view Fading(answers: List<Answer>) {
 
 view FeatureCurve(answers: List<Answer>, feature: Feature) {
   own = about(answers, feature)
-  is_first = first_to_fade(answers) is some(first) and first.features.has(feature)
+  is_first = clearly_first(answers).has(feature)
 
   <div class="feature about-{feature.name}" class.first={is_first}>
     <header>

@@ -1,5 +1,10 @@
-import test_tabs { BrowserTab, css }
+import json
+import test_tabs { BrowserTab, css, open_tab }
 import ../pupil { Pupil, Sight, attribute_of, attributes_in, begin, difference, look_at }
+import ../rules/card { Gradebook }
+import ../rules/question { Band }
+import ../rules/samples { marked }
+import ../rules/specimen { Feature }
 
 with test_tabs
 
@@ -79,6 +84,71 @@ test "the card says what faded first, and draws each feature's own curve" {
     expect percent_at(tab, ".about-{feature} .older", "cy") == older
     expect percent_at(tab, ".about-{feature} .distant", "cy") == distant
   }
+}
+
+// Each feature has its right answers in each band, out of `per_dot`.
+fn card_with(per_dot: Int, outline: [Int], color: [Int]) -> Card {
+  var answers = List<Answer>()
+  for (feature, rights) in [
+    (Feature.outline, outline.list()),
+    (Feature.color, color.list()),
+    (Feature.markings, List.filled(4, per_dot)),
+  ] {
+    for band in Band.all {
+      marks = "y".repeat(rights[Int(band)]).pad_end(per_dot, fill: 'n')
+      for answer in marked(feature, List.filled(per_dot, band.shortest), marks) {
+        answers.push(Answer { ..answer, position: 30 + answers.size })
+      }
+    }
+  }
+
+  Card { finished_at: Clock.now(), answers }
+}
+
+fn open_newest(cards: List<Card>) -> BrowserTab {
+  tab = open_tab("/")
+  tab.store(:local, "gradebook", json.encode(Gradebook { cards }))
+  tab.click(css(".cards button:first-child"))
+  tab
+}
+
+test "a fade that's only possible on one card is clear on five" {
+  tab = open_newest(List.filled(5, card_with(2, [2, 2, 2, 2], [2, 2, 1, 1])))
+  expect tab.is_visible("Too early to tell. Color may have faded first, at gaps of 6–13.")
+  expect tab.texts(css(".fate")) == ["Held to the end", "May have faded at 6–13", "Held to the end"]
+  expect tab.count(css(".feature.first")) == 0
+  expect tab.is_visible(
+    "Your accuracy was 100% with 0–1 slides in between, and 83% with 14–29. Chance could explain the difference."
+  )
+  expect tab.has_text(css("#fading .footnote"), "“May have”")
+
+  tab.click("All 5 lessons")
+  expect tab.is_visible("Color faded first, at gaps of 6–13.")
+  expect tab.texts(css(".fate")) == ["Held to the end", "Faded at 6–13", "Held to the end"]
+  expect tab.texts(css(".feature.first h3")) == ["Color"]
+  expect tab.is_visible(
+    "Your accuracy was 100% with 0–1 slides in between, and fell to 83% with 14–29."
+  )
+}
+
+test "one right in four is a clear fade" {
+  tab = open_newest([card_with(2, [2, 2, 2, 2], [2, 2, 0, 1])])
+  expect tab.is_visible("Color faded first, at gaps of 6–13.")
+  expect tab.texts(css(".feature.first h3")) == ["Color"]
+}
+
+test "of two features that faded together, only the clear one is named and highlighted" {
+  tab = open_newest([card_with(2, [2, 2, 2, 0], [2, 2, 2, 1])])
+  expect tab.is_visible("Outline faded first, at gaps of 14–29.")
+  expect tab.texts(css(".feature.first h3")) == ["Outline"]
+  expect tab.texts(css(".fate")) == ["Faded at 14–29", "May have faded at 14–29", "Held to the end"]
+}
+
+test "a clear fade isn't called the first when another may have come before it" {
+  tab = open_newest([card_with(1, [1, 1, 0, 0], [1, 0, 1, 1])])
+  expect tab.is_visible("Too early to tell. Color may have faded first, at gaps of 2–5.")
+  expect tab.texts(css(".fate")) == ["Faded at 6–13", "May have faded at 2–5", "Held to the end"]
+  expect tab.count(css(".feature.first")) == 0
 }
 
 test "a pupil who only gets tired has a flat curve, and a timeline that shows why" {

@@ -1,5 +1,7 @@
 // The sentences of a report card.
-import ../rules/findings { curve, fades_in, first_to_fade, third_of }
+import ../rules/findings {
+  clearly_first, curve, fades_in, first_to_fade, has_clearly_faded, third_of,
+}
 import ../rules/question { Band }
 import ../rules/sitting { Answer }
 import ../rules/specimen { Feature }
@@ -23,24 +25,36 @@ pub fn curve_summary(answers: [Answer]) -> Text {
   first = points.first() else return ""
   last = points[points.size - 1]
   (near, far) = (first.score.percent(), last.score.percent())
-  trend = if far < near { "fell to" } else if far > near { "rose to" } else { "was also" }
-  "Your accuracy was {near}% with {range_of(first.band)} slides in between, and {trend} {far}% with {range_of(last.band)}."
+  opening = "Your accuracy was {near}% with {range_of(first.band)} slides in between, and"
+  ending = "{far}% with {range_of(last.band)}."
+  if far == near { return "{opening} was also {ending}" }
+  if last.score.is_likely_below(first.score) { return "{opening} fell to {ending}" }
+  if first.score.is_likely_below(last.score) { return "{opening} rose to {ending}" }
+  "{opening} {ending} Chance could explain the difference."
 }
 
 pub fn fading_summary(answers: [Answer]) -> Text {
   first = first_to_fade(answers) else return "Nothing faded. Outline, color and markings all held."
-  when = "at gaps of {range_of(first.band)}"
-  if first.band == :fresh {
-    return "{listed(first.features)} started out weak, even {when}."
-  }
+  clear = clearly_first(answers)
+  if not clear.is_empty() { return "{listed(clear)} {what_happened(clear, first.band)}." }
+  "Too early to tell. {listed(first.features)} may have {what_happened(first.features, first.band)}."
+}
 
-  how = if first.features.size == Feature.all.size { "together" } else { "first" }
-  "{listed(first.features)} faded {how}, {when}."
+fn what_happened(features: [Feature], band: Band) -> Text {
+  when = "at gaps of {range_of(band)}"
+  if band == :fresh { return "started out weak, even {when}" }
+
+  how = if features.size == Feature.all.size { "together" } else { "first" }
+  "faded {how}, {when}"
 }
 
 pub fn fate_of(answers: [Answer], feature: Feature) -> Text {
   band = fades_in(answers, feature) else return "Held to the end"
-  if band == :fresh { "Weak from the start" } else { "Faded at {range_of(band)}" }
+  if has_clearly_faded(answers, feature) {
+    if band == :fresh { "Weak from the start" } else { "Faded at {range_of(band)}" }
+  } else {
+    if band == :fresh { "May be weak from the start" } else { "May have faded at {range_of(band)}" }
+  }
 }
 
 pub table title_of(feature: Feature) -> Str {
@@ -59,13 +73,12 @@ fn listed(features: [Feature]) -> Text {
 
 // A difference is only mentioned when the two scores' likely ranges don't overlap.
 pub fn stamina_summary(answers: [Answer]) -> Str {
-  (first_low, first_high) = tally(third_of(answers, :first)).likely_range()
-  (last_low, last_high) = tally(third_of(answers, :last)).likely_range()
-  if last_high < first_low {
+  (first, last) = (tally(third_of(answers, :first)), tally(third_of(answers, :last)))
+  if last.is_likely_below(first) {
     return "It looks like it. You did better at the start than at the end."
   }
 
-  if last_low > first_high {
+  if first.is_likely_below(last) {
     return "Quite the opposite. You did better at the end than at the start."
   }
 

@@ -5,8 +5,8 @@ import ../rules/samples { marked }
 
 test "the summary only speaks of a fall when there was one" {
   (marks, near, far) =
-    each(("yn", 100, "fell to 0"), ("ny", 0, "rose to 100"), ("yy", 100, "was also 100"))
-  expect curve_summary(marked(:color, [0, 20], marks))
+    each(("yynn", 100, "fell to 0"), ("nnyy", 0, "rose to 100"), ("yyyy", 100, "was also 100"))
+  expect curve_summary(marked(:color, [0, 1, 14, 20], marks))
     == "Your accuracy was {near}% with 0–1 slides in between, and {far}% with 14–29."
 }
 
@@ -21,7 +21,16 @@ fn summary_of(outline: Str, color: Str, markings: Str) -> Text {
 
 expect summary_of("yyyy", "yyyy", "yyyy") == "Nothing faded. Outline, color and markings all held."
 expect summary_of("yyyn", "yyyy", "yynn") == "Markings faded first, at gaps of 6–13."
-expect summary_of("yyyn", "yyyy", "yyyn") == "Outline and markings faded first, at gaps of 14–29."
+expect summary_of("yynn", "yyyy", "yynn") == "Outline and markings faded first, at gaps of 6–13."
+
+expect summary_of("yyyn", "yyyy", "yyyn")
+  == "Too early to tell. Outline and markings may have faded first, at gaps of 14–29."
+
+expect summary_of("yyyn", "yyyn", "yyyn")
+  == "Too early to tell. Outline, color and markings may have faded together, at gaps of 14–29."
+
+// All three faded at 2–5, but outline's fade isn't clear.
+expect summary_of("ynyy", "ynnn", "ynnn") == "Color and markings faded first, at gaps of 2–5."
 
 expect summary_of("ynnn", "ynnn", "ynnn")
   == "Outline, color and markings faded together, at gaps of 2–5."
@@ -29,7 +38,10 @@ expect summary_of("ynnn", "ynnn", "ynnn")
 expect summary_of("yyyy", "nnnn", "yyyy") == "Color started out weak, even at gaps of 0–1."
 
 test "a feature that's right at the longer gaps isn't said never to have been learned" {
-  expect summary_of("yyyy", "nnyy", "yyyy") == "Color started out weak, even at gaps of 0–1."
+  expect summary_of("yyyy", "nnyy", "yyyy")
+    == "Too early to tell. Color may have started out weak, even at gaps of 0–1."
+  expect fate_of(marked(:color, [0, 3, 9, 20], "nnyy"), :color) == "May be weak from the start"
+  expect fate_of(marked(:color, [0, 3, 9, 20], "nnny"), :color) == "Weak from the start"
 }
 
 test "only a large difference is put down to tiredness" {
