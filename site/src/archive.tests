@@ -79,6 +79,33 @@ test "cards are only erased once that's confirmed" {
   expect tab.count(css(".past")) == 0
 }
 
+fn says_unreadable(tab: BrowserTab) -> Bool { tab.has_text(css("main"), "couldn't be read") }
+
+test "a card with a gap of 99 is left out, with a notice, and the others are kept" {
+  set_time_limit(120s)
+  tab = open_tab("/")
+  saved = json.encode(Gradebook { cards: ["yyyn", "yynn", "ynnn"].map(card_of) })
+  at = saved.find_bytes(`"gap":20,"side":"left"},"picked":"right"}]},`.bytes)
+    else panic("no such gap")
+  tab.store(:local, "gradebook", saved[..at] + `"gap":99` + saved[at + 8..])
+  tab.reload()
+  expect tab.texts(css(".past strong")) == ["6 of 12", "3 of 12"] and says_unreadable(tab)
+  tab.click(css("strong", text: "3 of 12"))
+  tab.click("All 2 lessons")
+  expect tab.texts(css(".score strong")) == ["9 of 24"]
+  tab.click("Back to the start")
+  tab.reload()
+  expect says_unreadable(tab)
+
+  var pupil = begin_short_lesson(tab)
+  pupil.sit(12, (_, _) => true)
+  tab.click("Back to the start")
+  expect not says_unreadable(tab)
+  tab.reload()
+  expect tab.texts(css(".past strong")) == ["12 of 12", "6 of 12", "3 of 12"]
+  expect not says_unreadable(tab)
+}
+
 test "the last answer saves one card, even if it's given twice and the page is then reloaded" {
   set_time_limit(120s)
   tab = open_tab("/")
