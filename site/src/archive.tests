@@ -2,6 +2,7 @@ import json
 import random
 import test_tabs { BrowserTab, css, open_tab, wait }
 import ./pupil { Pupil, attributes_in, begin }
+import ./rules/cabinet { one_of }
 import ./rules/samples { families_of, marked }
 import ./rules/scheduler { weave }
 import ./rules/sitting { Answer }
@@ -104,6 +105,47 @@ test "a card with a gap of 99 is left out, with a notice, and the others are kep
   tab.reload()
   expect tab.texts(css(".past strong")) == ["12 of 12", "6 of 12", "3 of 12"]
   expect not says_unreadable(tab)
+}
+
+type Damage = intact | wrong_value | missing_field | not_a_card | overwritten | cut_short
+
+fn damaged(card: Str, damage: Damage, edit rng: random.Rng) -> Text {
+  from = rng.between(1, card.size - 2)
+  match damage {
+    :intact => card
+    :wrong_value => card.replace(one_of(["coil", "color", "left", "2027"], edit rng), "other")
+    :missing_field => card.replace(one_of([`"answers"`, `"gap"`, `"hue"`], edit rng), `"x"`)
+    :not_a_card => one_of(["null", "7", "[]", `{}`, `"card"`, "#"], edit rng)
+    :overwritten => {
+      junk = one_of(["#", `#}`, `{#`, `#]}`, `#"`, `#[{`, `#}]}`, "é"], edit rng)
+      card[..from] + junk + card[rng.between(from + 1, card.size - 1)..]
+    }
+    :cut_short => card[..from]
+  }
+}
+
+test "however some cards are damaged, the rest are listed, and a notice stays until they're erased" {
+  set_time_limit(120s)
+  var rng = random.new(5)
+  tab = open_tab("/")
+  for _ in 0..60 {
+    var pieces = List<Text>(), readable = List<Text>()
+    for marks in ["yyyy", "yyyn", "yynn"].first_items(rng.between(1, 3)) {
+      damage = if rng.chance(0.5) { Damage.intact } else { one_of(Damage.all, edit rng) }
+      pieces.push(damaged(json.encode(card_of(marks)), damage, edit rng))
+      if damage == :intact {
+        readable.push("{3 * marks.bytes.count(mark => mark == 'y')} of 12")
+      }
+    }
+
+    tab.store(:local, "gradebook", `{"cards":[` + pieces.join(",") + `]}`)
+    tab.reload()
+    expect tab.texts(css(".past strong")) == readable
+    expect says_unreadable(tab) == (readable.size < pieces.size)
+    tab.click("Erase them")
+    tab.click("Erase")
+    expect not says_unreadable(tab) and tab.count(css(".past")) == 0
+  }
 }
 
 test "the last answer saves one card, even if it's given twice and the page is then reloaded" {
