@@ -1,11 +1,11 @@
 // What's kept in the browser between visits.
 import storage
-import ./rules/card { Card, Gradebook }
+import ./rules/card { Card, Gradebook, read_gradebook }
 import ./rules/recent { Recent }
 import ./rules/seen { Seen }
 import ./rules/specimen { Family, Specimen }
 
-live saved_gradebook = storage.slot("gradebook", Gradebook {})
+live saved_gradebook = storage.slot("gradebook", Gradebook {}, from_text: read_gradebook)
 pub live gradebook = @saved_gradebook.value
 
 live saved_recent = storage.slot("recent", Recent {})

@@ -26,13 +26,35 @@ pub fn card_for(sitting: Sitting, now: Moment) -> Card? {
 // A card takes up to 9 KB, and a browser gives a site about 5 MB.
 const max_cards = 50
 
-// The newest card is first.
-pub data Gradebook { cards: List<Card> = [] }
-pub Gradebook is Json
+// The newest card is first. `is_damaged` says that some of what was saved couldn't be read.
+pub data Gradebook { cards: List<Card> = [], is_damaged: Bool = false }
+pub Gradebook is Json { skip is_damaged }
+
+// Damage may leave text that isn't even JSON, so each card is then looked for by its own braces.
+pub fn read_gradebook(text: Str) -> Gradebook {
+  whole = json.try_decode<Gradebook>(text)
+  if whole is some(book) and not book.cards.is_empty() { return book }
+
+  cards = braced_parts(text).filter_map(part => json.try_decode<Card>(part))
+  Gradebook { cards, is_damaged: whole is none or not cards.is_empty() }
+}
+
+// A brace pairs with the nearest one that's still open, so a stray one can't upset another card's.
+fn braced_parts(text: Str) -> List<Str> {
+  var parts = List<Str>(), open = List<Int>()
+  for at, byte in text.bytes {
+    if byte == '{' { open.push(at) }
+    if byte == '}' and open.pop() is some(start) { parts.push(text[start..=at]) }
+  }
+
+  parts
+}
 
 pub fn Gradebook.add(edit self, card: Card) {
   claim @cards == [card] + (old @cards).first_items(49)
+  claim not @is_damaged
 
+  @is_damaged = false
   @cards.insert(0, card)
   @cards.truncate(max_cards)
 }

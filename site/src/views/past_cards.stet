@@ -12,6 +12,9 @@ pub view PastCards() {
       <h2>"Your report cards"</h2>
       <button class="chalk small" on.click={ask_to_erase()}>"Erase them"</button>
     </header>
+    if archive.gradebook.is_damaged {
+      <p class="notice">"Something that was saved couldn't be read, so a card may be missing."</p>
+    }
     <div class="cards">
       for index, card in archive.gradebook.cards key index {
         <button on.click={school.open_card(card)}>
