@@ -14,6 +14,8 @@ pub live recent = @saved_recent.value
 live saved_seen = storage.slot("seen", Seen())
 pub live seen = @saved_seen.value
 
+pub live has_lost_track = @saved_recent.is_unreadable or @saved_seen.is_unreadable
+
 pub fn file(card: Card) { @saved_gradebook.change(book => book.add(card)) }
 
 pub fn erase_cards() { @saved_gradebook.set(Gradebook {}) }

@@ -148,6 +148,17 @@ test "however some cards are damaged, the rest are listed, and a notice stays un
   }
 }
 
+test "a damaged record of what's been shown isn't dropped without a word, and costs no card" {
+  tab = tab_with_two_cards()
+  expect not tab.has_text(css("main"), "may return")
+  tab.store(:local, each("recent", "seen"), `{"families":[1]}`)
+  tab.reload()
+  expect tab.has_text(css("main"), "may return") and tab.count(css(".past strong")) == 2
+  tab.click("Begin the lesson")
+  tab.reload()
+  expect not tab.has_text(css("main"), "may return")
+}
+
 test "the last answer saves one card, even if it's given twice and the page is then reloaded" {
   set_time_limit(120s)
   tab = open_tab("/")

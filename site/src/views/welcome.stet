@@ -19,6 +19,9 @@ pub view Welcome() {
             "“I shall show you my specimens. There will be a quiz, and it will come when you don't expect it.”"
           </p>
         </blockquote>
+        if archive.has_lost_track {
+          <p class="notice">"The record of what you've been shown is damaged, so some of it may return."</p>
+        }
         <Enrollment/>
       </div>
       <div class="case" aria-hidden="true">
