@@ -50,6 +50,7 @@ pub fn begin_short_lesson(tab: BrowserTab) -> Pupil {
 test "an earlier card can be opened, alone or pooled with the others" {
   tab = tab_with_two_cards()
   expect tab.texts(css(".past strong")) == ["9 of 12", "3 of 12"]
+  expect tab.is_visible("This list keeps the newest 50 cards.")
   tab.click(css("strong", text: "3 of 12"))
   expect tab.texts(css(".large .value")) == ["100%", "0%", "0%", "0%"]
   expect tab.is_visible("Every question")

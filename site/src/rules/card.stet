@@ -24,7 +24,7 @@ pub fn card_for(sitting: Sitting, now: Moment) -> Card? {
 }
 
 // A card takes up to 9 KB, and a browser gives a site about 5 MB.
-const max_cards = 50
+pub const max_cards = 50
 
 // The newest card is first. `is_damaged` says that some of what was saved couldn't be read.
 pub data Gradebook { cards: List<Card> = [], is_damaged: Bool = false }

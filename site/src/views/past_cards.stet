@@ -2,6 +2,7 @@
 import locale
 import widgets/dialog
 import ../archive
+import ../rules/card { max_cards }
 import ../rules/tally { tally }
 import ../school
 import ../words/verdicts { out_of }
@@ -23,6 +24,7 @@ pub view PastCards() {
         </button>
       }
     </div>
+    <p class="limit">"This list keeps the newest {max_cards} cards."</p>
   </section>
 }
 
