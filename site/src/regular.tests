@@ -5,6 +5,7 @@ import test_tabs { BrowserTab, css, open_tab, wait }
 import ./archive { begin_short_lesson, tab_with_an_old_card }
 import ./pupil { Pupil, attributes_in, begin }
 import ./rules/samples { all_but, families_of }
+import ./rules/seen { Seen }
 import ./rules/specimen { all_families, members_of }
 import ./words/names { describe }
 
@@ -228,4 +229,19 @@ test "when storage is full, the count still starts afresh, and lasts until a rel
   }
 
   expect regular.paired.size == 96
+}
+
+test "a cousin is counted before its question comes, so that no other tab can use it meanwhile" {
+  set_time_limit(120s)
+  tab = open_tab("/")
+  _ = begin_short_lesson(tab)
+  var regular = Regular {}
+  while tab.count(css(".stage")) == 1 {
+    saved = json.decode<Seen>(tab.stored(:local, "seen") else panic("nothing was counted"))
+    regular.watch(tab)
+    if tab.count(css(".pair")) == 0 { continue }
+    counted =
+      all_families().flat_map(members_of).filter(specimen => saved.has(specimen)).map(describe)
+    for side in ["left", "right"] { expect counted.has(tab.name_of(css(".{side} .picture"))) }
+  }
 }
