@@ -16,6 +16,12 @@ pub live seen = @saved_seen.value
 
 pub live has_lost_track = @saved_recent.is_unreadable or @saved_seen.is_unreadable
 
+// A tab that's frozen doesn't hear what the others show.
+pub fn catch_up() {
+  @saved_recent.read_again()
+  @saved_seen.read_again()
+}
+
 pub fn file(card: Card) { @saved_gradebook.change(book => book.add(card)) }
 
 pub fn erase_cards() { @saved_gradebook.set(Gradebook {}) }

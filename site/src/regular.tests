@@ -245,3 +245,12 @@ test "a cousin is counted before its question comes, so that no other tab can us
     for side in ["left", "right"] { expect counted.has(tab.name_of(css(".{side} .picture"))) }
   }
 }
+
+test "a tab that was frozen while another used up the collection finds that out before it teaches" {
+  tab = open_tab("/")
+  is_under_way = each(false, true)
+  if is_under_way { tab.click("Begin the lesson") }
+  tab.store(:local, "seen", json.encode(all_but([])), is_heard: false)
+  if is_under_way { wait(3s) } else { tab.click("Begin the lesson") }
+  expect tab.is_visible(notice)
+}

@@ -28,6 +28,7 @@ pub action begin() {
   skip if running
 
   loop {
+    archive.catch_up()
     planned = weave(@length, new_seed(), archive.recent)
     if restocked(planned, archive.seen, new_seed()) is some(lesson) {
       @sitting = Sitting(lesson)
@@ -113,13 +114,14 @@ task run_clock {
 }
 
 fn pass_time() {
-  edit current = @sitting else return
+  current = @sitting else return
   limit = if current.slide() is :study(_) { study_time } else { feedback_time }
-  if @time_on_slide + tick < limit {
-    @time_on_slide += tick
-    return
-  }
+  if @time_on_slide + tick < limit { @time_on_slide += tick } else { turn_slide() }
+}
 
+fn turn_slide() {
+  archive.catch_up()
+  edit current = @sitting else return
   if current.is_on_last_slide() {
     @sitting = none
   } else if not current.advance(archive.recent, archive.seen, new_seed()) {
