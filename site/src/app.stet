@@ -8,7 +8,10 @@ import ./views/welcome { Welcome }
 // These hold for every handler and task on the page.
 claim never uses archive.file except [school.pick]
 claim before archive.erase_cards() { dialog.confirm returned true }
-claim before archive.count_afresh() { school.agrees_to_count_afresh returned true }
+
+claim before archive.count_afresh() {
+  school.agrees_to_count_afresh returned true and dialog.confirm returned true
+}
 
 claim never uses Storage.set except [
   archive.file,

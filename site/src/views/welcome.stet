@@ -20,7 +20,9 @@ pub view Welcome() {
           </p>
         </blockquote>
         if archive.has_lost_track {
-          <p class="notice">"The record of what you've been shown is damaged, so some of it may return."</p>
+          <p class="notice">
+            "The record of what you've been shown is damaged, so some of it may return."
+          </p>
         }
         <Enrollment/>
       </div>
