@@ -30,7 +30,7 @@ These are proved for every lesson. Most are claims on the types in `rules/lesson
 
 - **Each specimen is tested at most once** in the lesson.
 - **Its cousin has never been shown.** It's on no other slide of the lesson, and isn't from a family that's on the first screen, or that was on the list of those that you've met lately, either when the lesson began or when its specimen came up. It differs in exactly one of outline, color and markings.
-- **Neither of a pair is from an earlier lesson.** Neither is in the count when their specimen comes up. A lesson only gives up on a slide if no specimen would do for it, and an empty count never stops one from beginning. Counting a specimen adds just that one, and forgets none. The archive is only asked to count afresh after a yes in the dialog that says so.
+- **Neither of a pair is from an earlier lesson.** Neither is in the count when their specimen comes up. The search for a new specimen only gives up if none would do, and an empty count never stops a lesson from beginning. Counting a specimen adds just that one, and forgets none. The archive is only asked to count afresh after a yes in the dialog that says so.
 - **The recorded gap is the exact number of slides between study and test.** Slides are passed one at a time, and no question is skipped or answered twice.
 - **Long and short gaps are spread across the lesson.** Gaps fall in four bands: 0–1, 2–5, 6–13 and 14–29. At no point has one band had more than one question more than another, and they end level. Each band asks about each feature equally often.
 - **An open question keeps its answer.** Until you pick, what the slide is given and what the teacher says would be the same if the other specimen were the right one.

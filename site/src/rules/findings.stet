@@ -132,9 +132,9 @@ proof fn margins_add_up(
 // A fade is clear if the feature is clearly weak in that band and all the longer ones together.
 pub fn has_clearly_faded(answers: [Answer], feature: Feature) -> Bool {
   claim if result { fades_in(answers, feature) is not none }
+  spec own = answers.filter(answer => answer.question.feature == feature)
   claim every score: Tally {
-    if fades_in(answers, feature) is some(band)
-        and is_score_of(score, about(answers, feature), band.shortest, 29) {
+    if fades_in(answers, feature) is some(band) and is_score_of(score, own, band.shortest, 29) {
       result == score.is_clearly_weak()
     }
   }
