@@ -11,6 +11,30 @@ Choose 12, 24 or 36 questions, and begin. Answer with a click, or with ‚Üê and ‚
 
 The page is written in Stet, whose pages are experimental. It has only been tried in Chromium. Running it needs Node 22.15 or later, and two of the tests need Chromium.
 
+## The gradebook
+
+The first screen shows your newest six cards. The gradebook lists them all, newest first by finishing time, and any of them opens.
+
+- Its chart has a dot for each card, oldest first, with an 80% bar. From four cards on, a sentence compares all the answers on the older half with those on the newer half, by the main curve's rule. The middle card of an odd number is left out.
+- "Pool these" opens a report of just the ticked cards, and needs two or more. "Remove these" asks first, and leaves the count of specimens and the list of families alone. Ticks last until you leave the screen.
+- A lesson that you finish is always kept, with the newest 49 of the others, even if all of those are dated later. After that it's a card like any other, and goes by its date.
+
+## Files
+
+"Save to a file" downloads your readable cards, the count of specimens and the list of families. "Bring in a file" merges such a file with what's here. It first says how many of the file's cards are new, already here and unreadable, how many of the oldest won't fit, and how many of those are yours. Nothing changes unless you agree, and you're asked again if another tab has changed your cards meanwhile.
+
+- Cards with the same time and answers are one card, and the newest 50 of both sets are kept. In a tie for the last place, yours stays.
+- A file's card is unreadable unless it has a lesson's shape. That's 12, 24 or 36 answers in the order of their slides, with bands and features balanced as below, no specimen tested twice, and each gap reaching back to a study slide of its own. No lesson has more study slides than the collection has families. The other cards still come in, even from a file that's no longer JSON.
+- The count gains all that's in the file's count, even if no card is new, so the collection may run out sooner. If the file's count can't be read, the dialog says that specimens may return. A count that's damaged here is left out of the file, so that the other browser says so too.
+- The file's families fill any room in the list, as its oldest.
+- A file with nothing readable, or of over 2 MB (2,000,000 bytes), is refused with the reason.
+- If the browser won't save the merged cards, the page says so and keeps the old ones. The count still gains the file's. If it won't save the count, the page says that too, and no card comes in.
+
+Files have these limits.
+
+- **Two browsers may have taught the same specimen** before they were merged, so it can be on two cards.
+- **An old file brings back** cards that you've since removed or erased, and a count that was spent before you started afresh.
+
 ## How long the collection lasts
 
 There are 540 families of eight specimens, and ten families are kept for the first screen. The browser counts each specimen that's been on your screen, on a slide or on a report card, whether or not you finished the lesson. A reload doesn't change the count, and nor does erasing your cards. A lesson teaches no specimen that's been counted, and sets none against a cousin that has. It also avoids the last 180 families that you saw, which is about four lessons of 24 questions.
