@@ -1,12 +1,13 @@
 // What's kept in the browser between visits.
 import storage
-import ./rules/card { Card, Gradebook, read_gradebook }
+import ./rules/card { Card, Gradebook, newest_first, read_gradebook }
 import ./rules/recent { Recent }
 import ./rules/seen { Seen }
 import ./rules/specimen { Family, Specimen }
 
 live saved_gradebook = storage.slot("gradebook", Gradebook {}, from_text: read_gradebook)
 pub live gradebook = @saved_gradebook.value
+pub live cards = newest_first(@gradebook.cards)
 
 live saved_recent = storage.slot("recent", Recent {})
 pub live recent = @saved_recent.value

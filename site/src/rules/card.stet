@@ -26,7 +26,7 @@ pub fn card_for(sitting: Sitting, now: Moment) -> Card? {
 // A card takes up to 9 KB, and a browser gives a site about 5 MB.
 pub const max_cards = 50
 
-// The newest card is first. `is_damaged` says that some of what was saved couldn't be read.
+// `is_damaged` says that some of what was saved couldn't be read.
 pub data Gradebook { cards: List<Card> = [], is_damaged: Bool = false }
 pub Gradebook is Json { skip is_damaged }
 
@@ -50,11 +50,28 @@ fn braced_parts(text: Str) -> List<Str> {
   parts
 }
 
+// Cards with the same time and answers are one card. Others that tie keep their order.
+pub fn newest_first(cards: [Card]) -> List<Card> {
+  claim every card: Card {
+    result.count(other => other == card) == (if cards.has(card) { 1 } else { 0 })
+  }
+
+  claim every later in 0..result.size {
+    every earlier in 0..later { result[earlier].finished_at >= result[later].finished_at }
+  }
+
+  var distinct = List<Card>()
+  for card in cards { distinct.push_unique(card) }
+  distinct.sorted_by(card => -card.finished_at.micros())
+}
+
+// The new card stays even if the others are all dated later, as they may be by another clock.
 pub fn Gradebook.add(edit self, card: Card) {
-  claim @cards == [card] + (old @cards).first_items(49)
+  claim @cards == [card] + newest_first(old @cards).first_items(49)
   claim not @is_damaged
 
   @is_damaged = false
+  @cards = newest_first(@cards)
   @cards.insert(0, card)
   @cards.truncate(max_cards)
 }

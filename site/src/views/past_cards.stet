@@ -17,7 +17,7 @@ pub view PastCards() {
       <p class="notice">"Something that was saved couldn't be read, so a card may be missing."</p>
     }
     <div class="cards">
-      for index, card in archive.gradebook.cards key index {
+      for index, card in archive.cards key index {
         <button on.click={school.open_card(card)}>
           <strong>{out_of(tally(card.answers))}</strong>
           <small>{locale.date_time(card.finished_at)}</small>
