@@ -41,6 +41,8 @@ button.gold { min-height: 3.1rem; padding-inline: 1.5rem; border: 0; background:
 button.gold:hover { background: #f5cd6b; }
 button:is(.chalk, .gold):focus-visible { outline-color: var(--chalk); }
 
+.paper { --background: var(--paper); --border: var(--rule); padding: clamp(1rem, 4vw, 2.5rem); border-radius: 6px; background: var(--paper); color: var(--ink); box-shadow: var(--lift); }
+
 .notice { margin: 0 0 0.75rem; padding-inline-start: 0.75rem; border-inline-start: 3px solid var(--gold); color: var(--gold); }
 
 .kicker { margin: 0; font-size: 0.8rem; letter-spacing: 0.18em; text-transform: uppercase; }

@@ -2,6 +2,7 @@ import widgets/dialog
 import ./archive
 import ./school
 import ./views/classroom { Classroom }
+import ./views/gradebook { GradebookScreen }
 import ./views/report { Report }
 import ./views/welcome { Welcome }
 
@@ -22,7 +23,7 @@ claim never uses Storage.set except [
 ]
 
 task open_each_screen_at_its_top {
-  restart on school.sitting is none, school.card is none
+  restart on school.sitting is none, school.card is none, school.place
 
   Window.scroll("html", 0, 0)
 }
@@ -33,7 +34,10 @@ view Page() {
   } else if school.card is some(card) {
     <Report card={card}/>
   } else {
-    <Welcome/>
+    match school.place {
+      :start => <Welcome/>
+      :gradebook => <GradebookScreen/>
+    }
   }
   <dialog.ConfirmDialog/>
 }

@@ -50,7 +50,7 @@ pub fn begin_short_lesson(tab: BrowserTab) -> Pupil {
 test "an earlier card can be opened, alone or pooled with the others" {
   tab = tab_with_two_cards()
   expect tab.texts(css(".past strong")) == ["9 of 12", "3 of 12"]
-  expect tab.is_visible("This list keeps the newest 50 cards.")
+  expect tab.is_visible("The gradebook keeps the newest 50 cards.")
   tab.click(css("strong", text: "3 of 12"))
   expect tab.texts(css(".large .value")) == ["100%", "0%", "0%", "0%"]
   expect tab.is_visible("Every question")
@@ -70,6 +70,12 @@ test "an open card still counts once, after another tab has erased it" {
   expect tab.texts(css(".past strong")) == ["12 of 12"]
 }
 
+fn has_no_cards(tab: BrowserTab) -> Bool {
+  tab.count(css(".past strong")) == 0
+    and tab.has_text(css(".past"), "There are none yet.")
+    and not tab.is_visible("Erase them")
+}
+
 test "cards are only erased once that's confirmed" {
   tab = tab_with_two_cards()
   tab.click("Erase them")
@@ -78,7 +84,7 @@ test "cards are only erased once that's confirmed" {
   tab.click("Erase them")
   tab.click("Erase")
   tab.reload()
-  expect tab.count(css(".past")) == 0
+  expect has_no_cards(tab)
 }
 
 fn says_unreadable(tab: BrowserTab) -> Bool { tab.has_text(css("main"), "couldn't be read") }
@@ -145,7 +151,7 @@ test "however some cards are damaged, the rest are listed, and a notice stays un
     expect says_unreadable(tab) == (readable.size < pieces.size)
     tab.click("Erase them")
     tab.click("Erase")
-    expect not says_unreadable(tab) and tab.count(css(".past")) == 0
+    expect not says_unreadable(tab) and has_no_cards(tab)
   }
 }
 
@@ -185,7 +191,7 @@ test "a lesson that's left or reloaded at its last question gets no card" {
     tab.reload()
   }
 
-  expect tab.is_visible("Begin the lesson") and tab.count(css(".past")) == 0
+  expect tab.is_visible("Begin the lesson") and has_no_cards(tab)
 }
 
 test "the browser asks before a reload throws a lesson's answers away" {

@@ -14,9 +14,13 @@ const feedback_time = 2s
 // Time is counted in ticks, so that a pause adds less than one to a slide's time, and takes none.
 const tick = 100ms
 
+// Where the player is when no lesson or card is open.
+pub type Place = start | gradebook
+
 pub var length = Length.standard
 pub var sitting: Sitting? = none
 pub var card: Card? = none
+pub var place = Place.start
 pub var is_paused = false
 var time_on_slide = 0s
 
@@ -33,6 +37,7 @@ pub action begin() {
     if restocked(planned, archive.seen, new_seed()) is some(lesson) {
       @sitting = Sitting(lesson)
       @card = none
+      @place = :start
       @is_paused = false
       return start_slide()
     }
@@ -82,6 +87,10 @@ pub fn pick(side: Side) {
 pub fn open_card(chosen: Card) { @card = chosen }
 
 pub fn close_card() { @card = none }
+
+pub fn open_gradebook() { @place = :gradebook }
+
+pub fn close_gradebook() { @place = :start }
 
 pub fn pause() { @is_paused = true }
 

@@ -1,5 +1,9 @@
 // Values that the tests of several files share.
-import ./question { Gap, Question }
+import time
+import ./card { Card }
+import ./question { Gap, Question, Side }
+import ./recent { Recent }
+import ./scheduler { Length, weave }
 import ./seen { Seen }
 import ./sitting { Answer }
 import ./specimen { Family, Feature, Form, Kind, Specimen, all_families, members_of }
@@ -29,4 +33,19 @@ pub fn marked(feature: Feature, gaps: [Gap], marks: Str) -> List<Answer> {
     question = Question { specimen: sample(:coil), feature, gap: gaps[at], side: :left }
     Answer { position: 30 + at, question, picked: if marks[at] == 'y' { :left } else { :right } }
   })
+}
+
+// The card of a real lesson, finished at noon on this day of 2026. Its first answers are right.
+pub fn card_on(day: Int, right: Int, asked: Int) -> Card {
+  length = Length.all.first_where(it => it.question_count() == asked) else panic("no such length")
+  var answers = List<Answer>()
+  for position, slide in weave(length, day, Recent {}).slides {
+    :quiz(question) = slide else continue
+    wrong: Side = if question.side == :left { :right } else { :left }
+    picked = if answers.size < right { question.side } else { wrong }
+    answers.push(Answer { position, question, picked })
+  }
+
+  new_year = time.parse("2026-01-01T12:00:00Z") else panic("that's a time")
+  Card { finished_at: new_year + 24h * (day - 1), answers }
 }

@@ -1,5 +1,5 @@
 .past { padding-top: 1.5rem; border-top: 1px dashed var(--chalk-faint); }
-header { display: flex; justify-content: space-between; align-items: center; margin-bottom: 0.75rem; }
+header { display: flex; flex-wrap: wrap; gap: 0.5rem; justify-content: space-between; align-items: center; margin-bottom: 0.75rem; }
 h2 { margin: 0; font-size: 1.3rem; }
 
 .cards { display: grid; grid-template-columns: repeat(auto-fill, minmax(10rem, 1fr)); gap: 0.6rem; }

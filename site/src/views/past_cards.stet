@@ -1,4 +1,4 @@
-// The first screen's list of earlier report cards.
+// The first screen's list of the newest report cards.
 import locale
 import widgets/dialog
 import ../archive
@@ -7,25 +7,39 @@ import ../rules/tally { tally }
 import ../school
 import ../words/verdicts { out_of }
 
+const shown_count = 6
+
 pub view PastCards() {
   <section class="past">
     <header>
       <h2>"Your report cards"</h2>
-      <button class="chalk small" on.click={ask_to_erase()}>"Erase them"</button>
+      <div class="row">
+        <button class="chalk small" on.click={school.open_gradebook()}>"Open the gradebook"</button>
+        if archive.gradebook.is_damaged or not archive.cards.is_empty() {
+          <button class="chalk small" on.click={ask_to_erase()}>"Erase them"</button>
+        }
+      </div>
     </header>
-    if archive.gradebook.is_damaged {
-      <p class="notice">"Something that was saved couldn't be read, so a card may be missing."</p>
-    }
+    <DamageNotice/>
     <div class="cards">
-      for index, card in archive.cards key index {
+      for index, card in archive.cards.first_items(shown_count) key index {
         <button on.click={school.open_card(card)}>
           <strong>{out_of(tally(card.answers))}</strong>
           <small>{locale.date_time(card.finished_at)}</small>
         </button>
       }
     </div>
-    <p class="limit">"This list keeps the newest {max_cards} cards."</p>
+    <p class="limit">
+      if archive.cards.is_empty() { "There are none yet. " }
+      "The gradebook keeps the newest {max_cards} cards."
+    </p>
   </section>
+}
+
+pub view DamageNotice() {
+  if archive.gradebook.is_damaged {
+    <p class="notice">"Something that was saved couldn't be read, so a card may be missing."</p>
+  }
 }
 
 action ask_to_erase() {

@@ -28,10 +28,12 @@ pub view Report(card: Card) {
 
   <main class="report" tabindex="-1" autofocus>
     <nav>
-      <button class="chalk" on.click={school.close_card()}>"Back to the start"</button>
+      <button class="chalk" on.click={school.close_card()}>
+        if school.place is :start { "Back to the start" } else { "Back to the gradebook" }
+      </button>
       <button class="gold" on.click={school.begin()}>"Take another lesson"</button>
     </nav>
-    <article>
+    <article class="paper">
       <Heading score={tally(@answers)}/>
       if @cards.size > 1 {
         <tabs.Tabs

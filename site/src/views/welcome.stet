@@ -30,7 +30,7 @@ pub view Welcome() {
         for index, specimen in on_display[1..] key index { <Picture specimen={specimen}/> }
       </div>
     </div>
-    if archive.gradebook.is_damaged or not archive.gradebook.cards.is_empty() { <PastCards/> }
+    <PastCards/>
     <Steps/>
   </main>
 }

@@ -1,0 +1,71 @@
+// The screen that lists every report card.
+import fields
+import json
+import locale
+import extra/data_table { Query }
+import ../archive
+import ../rules/card { Card, max_cards }
+import ../rules/tally { tally }
+import ../school
+import ../words/verdicts { out_of }
+import ./past_cards { DamageNotice }
+import ./section { Footnote, Section }
+
+pub view GradebookScreen() {
+  <main class="gradebook" tabindex="-1" autofocus>
+    <nav>
+      <button class="chalk" on.click={school.close_gradebook()}>"Back to the start"</button>
+    </nav>
+    <DamageNotice/>
+    <article class="paper">
+      <h1>"Gradebook"</h1>
+      <CardList cards={archive.cards}/>
+    </article>
+  </main>
+}
+
+// The id is the whole card, so a row stays with its card when another tab changes the list.
+data Line { id: Text, index: Int, finished: Text, score: Text, accuracy: Text }
+Line is fields.Fields
+
+fn line_of(index: Int, card: Card) -> Line {
+  score = tally(card.answers)
+  Line {
+    id: json.encode(card),
+    index,
+    finished: locale.date_time(card.finished_at),
+    score: out_of(score),
+    accuracy: "{score.percent()}%",
+  }
+}
+
+view CardList(cards: List<Card>) {
+  live columns = [
+    data_table.column("finished", "Finished", sortable: false, cell_class: "finished"),
+    data_table.column("score", "Score", sortable: false, numeric: true, cell_class: "score"),
+    data_table.column("accuracy", "Accuracy", sortable: false, numeric: true),
+  ]
+  live lines = List.filled_by(cards.size, index => line_of(index, cards[index]))
+  live table = data_table.table(@lines, line => line.id, @columns, Query { page_size: max_cards })
+
+  <Section title="Your report cards" finding="Choose a date to open its card." id="cards">
+    <data_table.Table
+      class="lessons"
+      table={@table}
+      label="Your report cards"
+      empty="There are no cards yet."
+      cards={false}
+    >
+      view cell(line, field) {
+        card = cards.get(line.index) else return
+        match field {
+          "finished" => <button class="link" on.click={school.open_card(card)}>
+            {line.finished}
+          </button>
+          else => "{@table.cell_text(line, field)}"
+        }
+      }
+    </data_table.Table>
+    <Footnote>"The gradebook keeps the newest {max_cards} cards."</Footnote>
+  </Section>
+}
