@@ -19,6 +19,9 @@ text { fill: var(--ink-soft); font-size: 0.85rem; text-anchor: middle; pointer-e
 .slope { stroke: var(--pen); stroke-width: 3; stroke-linecap: round; }
 .point { fill: var(--pen); stroke: var(--paper); stroke-width: 2; }
 
+.crowded .range { stroke-width: clamp(4px, 1.2vw, 14px); }
+.crowded .point { r: clamp(3px, 0.7vw, 6px); stroke-width: 1; }
+
 @media (max-width: 36rem) {
   .value { font-size: 0.85rem; }
 }

@@ -1,8 +1,10 @@
-// Accuracy against the gap. Places are percentages, so the chart stretches and its text doesn't.
+// Charts of accuracy. Places are percentages, so a chart stretches and its text doesn't.
+import locale
+import ../rules/card { Card }
 import ../rules/findings { Reading, by_exact_gap, curve }
 import ../rules/question { Band, Gap }
 import ../rules/sitting { Answer }
-import ../rules/tally { Tally }
+import ../rules/tally { Tally, tally }
 import ../words/verdicts { out_of, range_of }
 
 // The scale is logarithmic, and gives each band a quarter of the width.
@@ -16,7 +18,7 @@ pub view ForgettingCurve(answers: List<Answer>) {
   <figure class="chart large">
     <svg role="img" aria-label={in_words(points)}>
       <Axes/>
-      for point in points { <LikelyRange point={point}/> }
+      for point in points { <LikelyRange x={across(point.mean_gap)} score={point.score}/> }
       <ExactGaps answers={answers}/>
       <Curve points={points}/>
       for point in points {
@@ -56,7 +58,35 @@ pub fn figures_of(answers: [Answer]) -> List<Text> {
     + by_exact_gap(answers).map(((gap, score)) => ring_label(gap, score))
 }
 
-view Axes() {
+// Beyond this many cards, a phone has no room for each dot's percentage, or for dots of full size.
+const max_labeled = 8
+
+// A dot for each card, evenly spaced.
+pub view Trend(oldest_first: List<Card>) {
+  count = oldest_first.size
+  is_crowded = count > max_labeled
+
+  <figure class="chart large" class.crowded={is_crowded}>
+    <svg role="img" aria-label="Your accuracy in {count.with_noun("lesson", "lessons")}, oldest first">
+      <Levels/>
+      for index, card in oldest_first key index {
+        score = tally(card.answers)
+        (x, y) = ((100 * (F64(index) + 0.5) / F64(count)).round_to(1), down(score.accuracy()))
+        <LikelyRange x={x} score={score}/>
+        <circle class="point" cx="{x}%" cy="{y}%" r="6.5" data-tip={card_label(card)}/>
+        if not is_crowded { <text class="value" x="{x}%" y="{y}%" dy="-15">"{score.percent()}%"</text> }
+      }
+    </svg>
+    <figcaption>"Lessons, oldest first"</figcaption>
+  </figure>
+}
+
+pub fn card_label(card: Card) -> Text {
+  score = tally(card.answers)
+  "{out_of(score)} right ({score.percent()}%) on {locale.date_time(card.finished_at)}"
+}
+
+view Levels() {
   <rect class="below-chance" y="50%" width="100%" height="50%"/>
   for percent in [0, 25, 50, 75, 100] {
     y = 100 - percent
@@ -64,6 +94,10 @@ view Axes() {
     <text class="level" x="-8" y="{y}%" dy="4">"{percent}%"</text>
   }
   <text class="guessing" x="6" y="50%" dy="16">"guessing"</text>
+}
+
+view Axes() {
+  <Levels/>
   for band in Band.all {
     start = 25 * Int(band)
     <line class="grid" x1="{start + 25}%" x2="{start + 25}%" y2="100%"/>
@@ -71,9 +105,8 @@ view Axes() {
   }
 }
 
-view LikelyRange(point: Reading) {
-  (low, high) = point.score.likely_range()
-  x = across(point.mean_gap)
+view LikelyRange(x: F64, score: Tally) {
+  (low, high) = score.likely_range()
 
   <line class="range" x1="{x}%" x2="{x}%" y1="{down(low)}%" y2="{down(high)}%"/>
 }

@@ -3,13 +3,15 @@ import fields
 import json
 import locale
 import extra/data_table { Query }
+import widgets/tooltips
 import ../archive
 import ../rules/card { Card, max_cards }
 import ../rules/tally { tally }
 import ../school
-import ../words/verdicts { out_of }
+import ../words/verdicts { out_of, trend_summary }
+import ./chart { Trend, card_label }
 import ./past_cards { DamageNotice }
-import ./section { Footnote, Section }
+import ./section { Figures, Footnote, Section }
 
 pub view GradebookScreen() {
   <main class="gradebook" tabindex="-1" autofocus>
@@ -19,9 +21,26 @@ pub view GradebookScreen() {
     <DamageNotice/>
     <article class="paper">
       <h1>"Gradebook"</h1>
+      <Progress cards={archive.cards}/>
       <CardList cards={archive.cards}/>
     </article>
+    <tooltips.Tooltips/>
   </main>
+}
+
+view Progress(cards: List<Card>) {
+  oldest_first = cards.reversed()
+
+  <Section title="Are you improving?" finding={trend_summary(cards)} id="trend">
+    if not cards.is_empty() {
+      <Trend oldest_first={oldest_first}/>
+      <Footnote>
+        "Each red dot is a lesson. "
+        "A pale bar shows where your true accuracy probably lay (an 80% interval)."
+      </Footnote>
+      <Figures subject="each lesson" lines={oldest_first.map(card_label)}/>
+    }
+  </Section>
 }
 
 // The id is the whole card, so a row stays with its card when another tab changes the list.

@@ -1,4 +1,5 @@
 import test_tabs { BrowserTab, css, open_tab }
+import ../pupil { attributes_in }
 import ../rules/card { Gradebook }
 import ../rules/samples { card_on }
 
@@ -29,6 +30,7 @@ test "a newcomer can open the gradebook, which says that it's empty" {
   expect not tab.is_visible("Erase them")
   tab.click("Open the gradebook")
   expect tab.is_visible("There are no cards yet.")
+  expect tab.is_visible("Take four lessons to see a trend.")
   tab.click("Back to the start")
   expect tab.is_visible("Begin the lesson")
 }
@@ -60,4 +62,57 @@ test "the gradebook lists the cards that can be read, and says that one couldn't
   expect not tab.has_text(css("main"), "couldn't be read")
   tab.store(:local, "gradebook", `{"cards":[{"fin,` + json.encode(card_on(2, 7, 12)) + `]}`)
   expect scores_in(tab) == ["7 of 12"] and tab.has_text(css("main"), "couldn't be read")
+}
+
+// Each pair is a card's right answers and its questions, oldest first.
+fn cards_with(scores: [(Int, Int)]) -> List<Card> {
+  List.filled_by(scores.size, at => card_on(at + 1, scores[at].0, scores[at].1))
+}
+
+test "four cards have four dots with their bars, and a trend, and three have no trend" {
+  cards = cards_with([(14, 24), (16, 24), (20, 24), (22, 24)])
+  tab = gradebook_with(cards)
+  expect tab.texts(css("#trend .value")) == ["58%", "67%", "83%", "92%"]
+  expect attributes_in(tab, "#trend", ".point", "cy") == ["41.7%", "33.3%", "16.7%", "8.3%"]
+  for (mark, name) in [(".point", "cx"), (".range", "x1")] {
+    expect attributes_in(tab, "#trend", mark, name) == ["12.5%", "37.5%", "62.5%", "87.5%"]
+  }
+
+  // These are the ends of Wilson's intervals, measured from the top.
+  expect attributes_in(tab, "#trend", ".range", "y1") == ["54.7%", "46.4%", "28.5%", "18.5%"]
+  expect attributes_in(tab, "#trend", ".range", "y2") == ["29.7%", "22.4%", "9.1%", "3.5%"]
+  expect tab.texts(css("#trend .finding"))
+    == ["Your accuracy was 63% in your earlier 2 lessons, and rose to 88% in your later 2."]
+
+  store_cards(tab, cards[..3].list())
+  expect tab.count(css("#trend .point")) == 3
+  expect tab.texts(css("#trend .finding")) == ["Take four lessons to see a trend."]
+}
+
+fn five_cards() -> List<Card> {
+  cards_with([(10, 12), (24, 36), (0, 24), (18, 24), (20, 24)])
+}
+
+test "the trend counts answers and not cards, and leaves out the middle one of five" {
+  expect gradebook_with(five_cards()).texts(css("#trend .finding")) == [
+    "Your accuracy was 71% in your earlier 2 lessons, and 79% in your later 2. Chance could explain the difference.",
+  ]
+}
+
+test "the trend can fall, or stay level" {
+  (later, ending) = each((6, "fell to 50%"), (10, "was also 83%"))
+  tab = gradebook_with(cards_with(List.filled(3, (10, 12)) + List.filled(3, (later, 12))))
+  expect tab.texts(css("#trend .finding"))
+    == ["Your accuracy was 83% in your earlier 3 lessons, and {ending} in your later 3."]
+}
+
+test "the keyboard can bring up each dot's figures" {
+  tab = gradebook_with(five_cards())
+  tab.press_in(css("#trend summary"), "enter")
+  figures = tab.texts(css("#trend li"))
+  expect figures == attributes_in(tab, "#trend", "[data-tip]", "data-tip")
+  expect days_in(figures) == [
+    "10 of 12 right (83%) on Jan 1", "24 of 36 right (67%) on Jan 2", "0 of 24 right (0%) on Jan 3",
+    "18 of 24 right (75%) on Jan 4", "20 of 24 right (83%) on Jan 5",
+  ]
 }

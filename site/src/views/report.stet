@@ -2,7 +2,7 @@
 import widgets/tabs
 import widgets/tooltips
 import ../archive
-import ../rules/card { Card }
+import ../rules/card { Card, pooled }
 import ../rules/sitting { Answer }
 import ../rules/tally { Tally, tally }
 import ../school
@@ -21,7 +21,7 @@ pub view Report(card: Card) {
   live cards = archive.gradebook.including(card)
   live is_pooled = @scope == :all_lessons and @cards.size > 1
   live answers = if @is_pooled {
-    @cards.flat_map(each_card => each_card.answers)
+    pooled(@cards)
   } else {
     card.answers
   }

@@ -1,4 +1,5 @@
-// The sentences of a report card.
+// The sentences of a report card, and of the gradebook.
+import ../rules/card { Card, halves_of, pooled }
 import ../rules/findings {
   clearly_first, curve, fades_in, first_to_fade, has_clearly_faded, third_of,
 }
@@ -24,12 +25,31 @@ pub fn curve_summary(answers: [Answer]) -> Text {
   points = curve(answers)
   first = points.first() else return ""
   last = points[points.size - 1]
-  (near, far) = (first.score.percent(), last.score.percent())
-  opening = "Your accuracy was {near}% with {range_of(first.band)} slides in between, and"
-  ending = "{far}% with {range_of(last.band)}."
-  if far == near { return "{opening} was also {ending}" }
-  if last.score.is_likely_below(first.score) { return "{opening} fell to {ending}" }
-  if first.score.is_likely_below(last.score) { return "{opening} rose to {ending}" }
+  comparison(
+    first.score,
+    "with {range_of(first.band)} slides in between",
+    last.score,
+    "with {range_of(last.band)}",
+  )
+}
+
+// The cards are newest first.
+pub fn trend_summary(cards: [Card]) -> Text {
+  halves = halves_of(cards) else return "Take four lessons to see a trend."
+  comparison(
+    tally(pooled(halves.earlier)),
+    "in your earlier {halves.earlier.size} lessons",
+    tally(pooled(halves.later)),
+    "in your later {halves.later.size}",
+  )
+}
+
+fn comparison(first: Tally, first_when: Str, last: Tally, last_when: Str) -> Text {
+  opening = "Your accuracy was {first.percent()}% {first_when}, and"
+  ending = "{last.percent()}% {last_when}."
+  if last.percent() == first.percent() { return "{opening} was also {ending}" }
+  if last.is_likely_below(first) { return "{opening} fell to {ending}" }
+  if first.is_likely_below(last) { return "{opening} rose to {ending}" }
   "{opening} {ending} Chance could explain the difference."
 }
 
