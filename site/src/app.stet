@@ -3,12 +3,13 @@ import ./archive
 import ./school
 import ./views/classroom { Classroom }
 import ./views/gradebook { GradebookScreen }
-import ./views/report { Report }
+import ./views/report { PooledReport, Report }
 import ./views/welcome { Welcome }
 
 // These hold for every handler and task on the page.
 claim never uses archive.file except [school.pick]
 claim before archive.erase_cards() { dialog.confirm returned true }
+claim before archive.remove_cards(_) { dialog.confirm returned true }
 
 claim before archive.count_afresh() {
   school.agrees_to_count_afresh returned true and dialog.confirm returned true
@@ -17,6 +18,7 @@ claim before archive.count_afresh() {
 claim never uses Storage.set except [
   archive.file,
   archive.erase_cards,
+  archive.remove_cards,
   archive.remember,
   archive.count,
   archive.count_afresh,
@@ -37,6 +39,7 @@ view Page() {
     match school.place {
       :start => <Welcome/>
       :gradebook => <GradebookScreen/>
+      :pool(cards) => <PooledReport cards={cards}/>
     }
   }
   <dialog.ConfirmDialog/>

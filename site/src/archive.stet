@@ -25,6 +25,8 @@ pub fn catch_up() {
 
 pub fn file(card: Card) { @saved_gradebook.change(book => book.add(card)) }
 
+pub fn remove_cards(unwanted: [Card]) { @saved_gradebook.change(book => book.remove(unwanted)) }
+
 pub fn erase_cards() { @saved_gradebook.set(Gradebook {}) }
 
 pub fn remember(family: Family) { @saved_recent.change(met => met.add(family)) }

@@ -15,7 +15,7 @@ const feedback_time = 2s
 const tick = 100ms
 
 // Where the player is when no lesson or card is open.
-pub type Place = start | gradebook
+pub type Place = start | gradebook | pool(List<Card>)
 
 pub var length = Length.standard
 pub var sitting: Sitting? = none
@@ -91,6 +91,8 @@ pub fn close_card() { @card = none }
 pub fn open_gradebook() { @place = :gradebook }
 
 pub fn close_gradebook() { @place = :start }
+
+pub fn open_pool(cards: List<Card>) { @place = :pool(cards) }
 
 pub fn pause() { @is_paused = true }
 

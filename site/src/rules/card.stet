@@ -76,6 +76,14 @@ pub fn Gradebook.add(edit self, card: Card) {
   @cards.truncate(max_cards)
 }
 
+pub fn Gradebook.remove(edit self, unwanted: [Card]) {
+  claim every card: Card { @cards.has(card) == ((old @cards).has(card) and not unwanted.has(card)) }
+  claim not @is_damaged
+
+  @is_damaged = false
+  @cards.retain(card => not unwanted.has(card))
+}
+
 // The card that's open counts even if it couldn't be saved, or another tab has erased it.
 pub fn Gradebook.including(self, open: Card) -> List<Card> {
   claim result.count(card => card == open) == max(@cards.count(card => card == open), 1)

@@ -3,6 +3,7 @@ import fields
 import json
 import locale
 import extra/data_table { Query }
+import widgets/dialog
 import widgets/tooltips
 import ../archive
 import ../rules/card { Card, max_cards }
@@ -43,7 +44,7 @@ view Progress(cards: List<Card>) {
   </Section>
 }
 
-// The id is the whole card, so a row stays with its card when another tab changes the list.
+// The id is the whole card, so a tick stays with its card when another tab changes the list.
 data Line { id: Text, index: Int, finished: Text, score: Text, accuracy: Text }
 Line is fields.Fields
 
@@ -65,9 +66,39 @@ view CardList(cards: List<Card>) {
     data_table.column("accuracy", "Accuracy", sortable: false, numeric: true),
   ]
   live lines = List.filled_by(cards.size, index => line_of(index, cards[index]))
-  live table = data_table.table(@lines, line => line.id, @columns, Query { page_size: max_cards })
+  live table = data_table.table(
+    @lines,
+    line => line.id,
+    @columns,
+    Query { page_size: max_cards },
+    selectable: true,
+  )
+  live ticked = @table.selected_rows().map(line => cards[line.index])
 
-  <Section title="Your report cards" finding="Choose a date to open its card." id="cards">
+  action ask_to_remove(unwanted: List<Card>) {
+    skip if running
+
+    question = "Remove {unwanted.size.with_noun("report card", "report cards")}?"
+    if await dialog.confirm(question, accept: "Remove", is_destructive: true) {
+      archive.remove_cards(unwanted)
+      @table.clear_selection()
+    }
+  }
+
+  <Section
+    title="Your report cards"
+    finding="Choose a date to open its card, or tick two or more to pool them."
+    id="cards"
+  >
+    <div class="row ticked">
+      <button class="primary" disabled={@ticked.size < 2} on.click={school.open_pool(@ticked)}>
+        "Pool these"
+      </button>
+      <button disabled={@ticked.is_empty()} on.click={ask_to_remove(@ticked)}>
+        "Remove these"
+      </button>
+      <span role="status">"{@ticked.size} ticked"</span>
+    </div>
     <data_table.Table
       class="lessons"
       table={@table}

@@ -116,3 +116,63 @@ test "the keyboard can bring up each dot's figures" {
     "18 of 24 right (75%) on Jan 4", "20 of 24 right (83%) on Jan 5",
   ]
 }
+
+fn tick(tab: BrowserTab, rows: [Int]) {
+  for row in rows { tab.click(css("tbody tr:nth-child({row}) input")) }
+}
+
+test "ticked cards are pooled without the others, and a removed one is gone for good" {
+  tab = gradebook_with(five_cards())
+
+  // Opening a card puts its specimens in the count, and their families on the list.
+  open_row(tab, 3)
+  tab.click("Back to the gradebook")
+  records = ["seen", "recent"].map(key => tab.stored(:local, key))
+  expect records.all(record => record is not none)
+
+  tick(tab, [1])
+  expect tab.is_disabled("Pool these")
+  tick(tab, [2])
+  expect tab.is_enabled("Pool these")
+  tick(tab, [4, 5])
+  tab.click("Pool these")
+  expect tab.texts(css(".score strong")) == ["72 of 96"] and tab.is_visible("Pooled from 4 lessons")
+  expect tab.is_visible("What faded first") and not tab.is_visible("Every question")
+  tab.click("Back to the gradebook")
+
+  expect tab.is_disabled("Remove these")
+  tick(tab, [3])
+  tab.click("Remove these")
+  expect tab.is_visible("Remove 1 report card?")
+  tab.click("Cancel")
+  expect scores_in(tab).size == 5
+  tab.click("Remove these")
+  tab.click("Remove")
+  tab.reload()
+  tab.click("Open the gradebook")
+  expect scores_in(tab) == ["20 of 24", "18 of 24", "24 of 36", "10 of 12"]
+  expect ["seen", "recent"].map(key => tab.stored(:local, key)) == records
+  open_row(tab, each(1..=4))
+  tab.click("All 4 lessons")
+  expect tab.texts(css(".score strong")) == ["72 of 96"]
+}
+
+test "a tick stays with its card when another tab adds one, and goes when that removes it" {
+  cards = five_cards()
+  tab = gradebook_with(cards)
+  tick(tab, [1, 3, 5])
+  store_cards(tab, cards[1..].list() + [card_on(6, 7, 12)])
+  expect tab.is_visible("2 ticked")
+  tab.click("Pool these")
+  expect tab.texts(css(".score strong")) == ["20 of 48"] and tab.is_visible("Pooled from 2 lessons")
+}
+
+test "removing a card spares its twin in time, and one that another tab saves meanwhile" {
+  cards = [card_on(1, 3, 12), card_on(1, 4, 12)]
+  tab = gradebook_with(cards)
+  tick(tab, [1])
+  tab.click("Remove these")
+  store_cards(tab, [card_on(2, 5, 12)] + cards)
+  tab.click("Remove")
+  expect scores_in(tab) == ["5 of 12", "4 of 12"] and tab.is_visible("0 ticked")
+}

@@ -26,41 +26,56 @@ pub view Report(card: Card) {
     card.answers
   }
 
+  <Frame on.back={school.close_card()}>
+    <Heading score={tally(@answers)}/>
+    if @cards.size > 1 {
+      <tabs.Tabs
+        id="scope"
+        aria-label="Lessons"
+        items={Scope.all}
+        selected={@scope}
+        on.select={@scope = value}
+      >
+        view label(tab) {
+          if tab == :this_lesson { "This lesson" } else { "All {@cards.size} lessons" }
+        }
+      </tabs.Tabs>
+      <tabs.Panel id="scope"><Findings answers={@answers} is_pooled={@is_pooled}/></tabs.Panel>
+    } else {
+      <Findings answers={@answers} is_pooled={false}/>
+    }
+  </Frame>
+}
+
+// The report on the cards that were ticked in the gradebook.
+pub view PooledReport(cards: List<Card>) {
+  live answers = pooled(cards)
+
+  <Frame on.back={school.open_gradebook()}>
+    <Heading score={tally(@answers)} source="Pooled from {cards.size} lessons"/>
+    <Findings answers={@answers} is_pooled={true}/>
+  </Frame>
+}
+
+view Frame(children: view(), on.back) {
   <main class="report" tabindex="-1" autofocus>
     <nav>
-      <button class="chalk" on.click={school.close_card()}>
+      <button class="chalk" on.click={on.back()}>
         if school.place is :start { "Back to the start" } else { "Back to the gradebook" }
       </button>
       <button class="gold" on.click={school.begin()}>"Take another lesson"</button>
     </nav>
-    <article class="paper">
-      <Heading score={tally(@answers)}/>
-      if @cards.size > 1 {
-        <tabs.Tabs
-          id="scope"
-          aria-label="Lessons"
-          items={Scope.all}
-          selected={@scope}
-          on.select={@scope = value}
-        >
-          view label(tab) {
-            if tab == :this_lesson { "This lesson" } else { "All {@cards.size} lessons" }
-          }
-        </tabs.Tabs>
-        <tabs.Panel id="scope"><Findings answers={@answers} is_pooled={@is_pooled}/></tabs.Panel>
-      } else {
-        <Findings answers={@answers} is_pooled={false}/>
-      }
-    </article>
+    <article class="paper">children()</article>
     <tooltips.Tooltips/>
   </main>
 }
 
-view Heading(score: Tally) {
+view Heading(score: Tally, source: Str = "") {
   <header>
     <Owl mood={if score.percent() >= 70 { :pleased } else { :calm }}/>
     <div>
       <h1>"Report card"</h1>
+      if not source.is_empty() { <p class="source">{source}</p> }
       <p class="comment">{comment(score.percent())}</p>
     </div>
     <p class="score"><strong>{out_of(score)}</strong> " right"</p>
