@@ -77,7 +77,10 @@ pub fn Gradebook.add(edit self, card: Card) {
 }
 
 pub fn Gradebook.remove(edit self, unwanted: [Card]) {
-  claim every card: Card { @cards.has(card) == ((old @cards).has(card) and not unwanted.has(card)) }
+  claim every card: Card {
+    @cards.has(card) == ((old @cards).has(card) and not unwanted.has(card))
+  }
+
   claim not @is_damaged
 
   @is_damaged = false

@@ -18,7 +18,9 @@ pub view ForgettingCurve(answers: List<Answer>) {
   <figure class="chart large">
     <svg role="img" aria-label={in_words(points)}>
       <Axes/>
-      for point in points { <LikelyRange x={across(point.mean_gap)} score={point.score}/> }
+      for point in points {
+        <LikelyRange x={across(point.mean_gap)} score={point.score}/>
+      }
       <ExactGaps answers={answers}/>
       <Curve points={points}/>
       for point in points {
@@ -67,14 +69,19 @@ pub view Trend(oldest_first: List<Card>) {
   is_crowded = count > max_labeled
 
   <figure class="chart large" class.crowded={is_crowded}>
-    <svg role="img" aria-label="Your accuracy in {count.with_noun("lesson", "lessons")}, oldest first">
+    <svg
+      role="img"
+      aria-label="Your accuracy in {count.with_noun("lesson", "lessons")}, oldest first"
+    >
       <Levels/>
       for index, card in oldest_first key index {
         score = tally(card.answers)
         (x, y) = ((100 * (F64(index) + 0.5) / F64(count)).round_to(1), down(score.accuracy()))
         <LikelyRange x={x} score={score}/>
         <circle class="point" cx="{x}%" cy="{y}%" r="6.5" data-tip={card_label(card)}/>
-        if not is_crowded { <text class="value" x="{x}%" y="{y}%" dy="-15">"{score.percent()}%"</text> }
+        if not is_crowded {
+          <text class="value" x="{x}%" y="{y}%" dy="-15">"{score.percent()}%"</text>
+        }
       }
     </svg>
     <figcaption>"Lessons, oldest first"</figcaption>

@@ -176,3 +176,25 @@ test "removing a card spares its twin in time, and one that another tab saves me
   tab.click("Remove")
   expect scores_in(tab) == ["5 of 12", "4 of 12"] and tab.is_visible("0 ticked")
 }
+
+test "a full gradebook fits a phone, and so do its pool and its cards" {
+  set_time_limit(120s)
+  card = card_on(1, 36, 36)
+  tab = gradebook_with(List.filled_by(50, day => Card {
+    ..card,
+    finished_at: card.finished_at + 24h * day,
+  }))
+
+  tab.resize(each(390, 320), 700)
+  tab.click(css("#trend summary"))
+  expect scores_in(tab).size == 50 and tab.count(css("#trend .point")) == 50
+  for box in ["html", ".lessons"] { expect not tab.overflows_horizontally(css(box)) }
+  tick(tab, [49, 50])
+  expect tab.bounding_box("Pool these").y >= 0
+  tab.click("Pool these")
+  expect not tab.overflows_horizontally(css("html"))
+  expect tab.bounding_box("Back to the gradebook").y >= 0
+  tab.click("Back to the gradebook")
+  open_row(tab, 50)
+  expect not tab.overflows_horizontally(css("html"))
+}

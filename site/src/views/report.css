@@ -5,7 +5,8 @@ nav button:is(.chalk, .gold) { min-height: 2.5rem; padding-inline: min(1rem, 3vw
 
 header { display: grid; grid-template-columns: 5.5rem 1fr auto; align-items: center; gap: 1rem; }
 h1 { margin: 0; font-size: clamp(1.8rem, 5vw, 2.6rem); font-weight: normal; }
-.source { margin: 0; }
+/* An empty line keeps its height, so that the tabs stay put when one is chosen. */
+.source { min-height: 1lh; margin: 0; }
 .comment { margin: 0; color: var(--ink-soft); font-style: italic; line-height: 1.3; }
 
 .score { margin: 0; padding: 0.5rem 1rem; border: 4px double; border-radius: 10px; color: var(--wrong); line-height: 1.1; text-align: center; rotate: 4deg; }

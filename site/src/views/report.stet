@@ -1,4 +1,5 @@
 // The report card.
+import locale
 import widgets/tabs
 import widgets/tooltips
 import ../archive
@@ -20,14 +21,13 @@ pub view Report(card: Card) {
   var scope = Scope.this_lesson
   live cards = archive.gradebook.including(card)
   live is_pooled = @scope == :all_lessons and @cards.size > 1
-  live answers = if @is_pooled {
-    pooled(@cards)
-  } else {
-    card.answers
-  }
+  live answers = if @is_pooled { pooled(@cards) } else { card.answers }
 
   <Frame on.back={school.close_card()}>
-    <Heading score={tally(@answers)}/>
+    <Heading
+      score={tally(@answers)}
+      source={if @is_pooled { "" } else { locale.date_time(card.finished_at) }}
+    />
     if @cards.size > 1 {
       <tabs.Tabs
         id="scope"
@@ -70,12 +70,12 @@ view Frame(children: view(), on.back) {
   </main>
 }
 
-view Heading(score: Tally, source: Str = "") {
+view Heading(score: Tally, source: Str) {
   <header>
     <Owl mood={if score.percent() >= 70 { :pleased } else { :calm }}/>
     <div>
       <h1>"Report card"</h1>
-      if not source.is_empty() { <p class="source">{source}</p> }
+      <p class="source">{source}</p>
       <p class="comment">{comment(score.percent())}</p>
     </div>
     <p class="score"><strong>{out_of(score)}</strong> " right"</p>

@@ -2,9 +2,10 @@ import json
 import test_tabs { BrowserTab, css, open_tab }
 import ../pupil { Pupil, Sight, attribute_of, attributes_in, begin, difference, look_at }
 import ../rules/card { Gradebook }
-import ../rules/question { Band }
-import ../rules/samples { marked }
-import ../rules/specimen { Feature }
+import ../rules/question { Band, Question }
+import ../rules/samples { card_on, marked }
+import ../rules/specimen { Feature, Form, Specimen, all_families }
+import ../words/names { latin_name }
 
 with test_tabs
 
@@ -222,4 +223,49 @@ test "whatever a tooltip on the card says, the keyboard can bring up in the same
   }
 
   expect tip_count > 0 and tip_count == tab.count(css("[data-tip]"))
+}
+
+test "a lesson's card has its date, which a pool of all the lessons doesn't claim" {
+  tab = open_newest([card_on(3, 5, 12), card_on(40, 6, 12)])
+  expect tab.has_text(css("article > header"), "Feb 9, 2026, 12:00")
+  tab.click("All 2 lessons")
+  expect not tab.has_text(css("article > header"), "2026")
+}
+
+// Outlines have the longest descriptions. This asks about both of each form, by its longest name.
+fn wordiest_card() -> Card {
+  var card = card_on(1, 18, 36)
+  for at, edit answer in card.answers {
+    family = all_families()
+        .filter(it => it.form == Form.all[at % Form.all.size])
+        .max_by(it => latin_name(it).size)
+      else panic("each form has families")
+    specimen = Specimen {
+      ..answer.question.specimen,
+      family,
+      outline: if at < 15 { :first } else { :second },
+    }
+
+    answer.question = Question { ..answer.question, specimen, feature: :outline }
+  }
+
+  card
+}
+
+test "on a phone, each specimen is beside its cousin, and a question takes at most 150 px" {
+  set_time_limit(120s)
+  tab = open_newest([wordiest_card()])
+  tab.resize(390, 800)
+  for page in 0..3 {
+    if page > 0 { tab.click("Next page") }
+    rows = tab.bounding_boxes(css("#review tbody tr"))
+    expect rows.size == 12 and rows.all(row => row.height <= 150)
+    pictures = tab.bounding_boxes(css("#review .picture"))
+    expect pictures.size == 24
+    for pair in pictures.chunks(2) {
+      expect 0.0 <= pair[1].x - pair[0].x - pair[0].width < 10 and pair[0].y == pair[1].y
+    }
+
+    for box in ["html", "#review .questions"] { expect not tab.overflows_horizontally(css(box)) }
+  }
 }

@@ -25,12 +25,18 @@ fn line_of(index: Int, answer: Answer) -> Line {
 pub view Review(answers: List<Answer>) {
   var query = Query { page_size: 12 }
   live columns = [
-    data_table.column("number", "No.", numeric: true),
-    data_table.column("name", "You saw"),
-    data_table.column("cousin", "Its cousin", sortable: false, has_data: false),
-    data_table.column("difference", "Difference"),
-    data_table.column("gap", "Gap", numeric: true),
-    data_table.column("mark", "Answer"),
+    data_table.column("number", "No.", numeric: true, cell_class: "ordinal"),
+    data_table.column("name", "You saw", cell_class: "seen"),
+    data_table.column(
+      "cousin",
+      "Its cousin",
+      sortable: false,
+      cell_class: "unseen",
+      has_data: false,
+    ),
+    data_table.column("difference", "Difference", cell_class: "difference"),
+    data_table.column("gap", "Gap", numeric: true, cell_class: "gap"),
+    data_table.column("mark", "Answer", cell_class: "verdict"),
   ]
   live lines = List.filled_by(answers.size, index => line_of(index, answers[index]))
   live table =
