@@ -2,7 +2,7 @@
 import json { Json }
 import ./specimen { Family, Hue, Pattern, Specimen }
 
-const family_count = 540
+pub const family_count = 540
 
 // Each family has a byte, with a bit for each of its specimens. This is saved at every slide, so it
 // has to be small, and since it never grows, storage that fills up later still has room for it.
