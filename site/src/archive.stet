@@ -1,5 +1,6 @@
 // What's kept in the browser between visits.
 import storage
+import ./rules/backup { Backup }
 import ./rules/card { Card, Gradebook, newest_first, read_gradebook }
 import ./rules/recent { Recent }
 import ./rules/seen { Seen }
@@ -34,3 +35,10 @@ pub fn remember(family: Family) { @saved_recent.change(met => met.add(family)) }
 pub fn count_afresh() { @saved_seen.set(Seen()) }
 
 pub fn count(specimen: Specimen) { @saved_seen.change(counted => counted.add(specimen)) }
+
+// A count that's damaged is left out, so that the next browser knows that specimens may return.
+pub fn backup() -> Backup {
+  catch_up()
+  @saved_gradebook.read_again()
+  Backup { seen: if @saved_seen.is_unreadable { none } else { @seen }, recent: @recent, cards: @cards }
+}

@@ -40,7 +40,7 @@ pub fn read_gradebook(text: Str) -> Gradebook {
 }
 
 // A brace pairs with the nearest one that's still open, so a stray one can't upset another card's.
-fn braced_parts(text: Str) -> List<Str> {
+pub fn braced_parts(text: Str) -> List<Str> {
   var parts = List<Str>(), open = List<Int>()
   for at, byte in text.bytes {
     if byte == '{' { open.push(at) }

@@ -11,6 +11,7 @@ import ../rules/tally { tally }
 import ../school
 import ../words/verdicts { out_of, trend_summary }
 import ./chart { Trend, card_label }
+import ./files { FileButtons }
 import ./past_cards { DamageNotice }
 import ./section { Figures, Footnote, Section }
 
@@ -22,6 +23,7 @@ pub view GradebookScreen() {
     <DamageNotice/>
     <article class="paper">
       <h1>"Gradebook"</h1>
+      <FileButtons/>
       <Progress cards={archive.cards}/>
       <CardList cards={archive.cards}/>
     </article>
