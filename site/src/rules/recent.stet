@@ -22,3 +22,15 @@ pub fn Recent.add(edit self, family: Family) {
   @families.insert(0, family)
   @families.truncate(max_families)
 }
+
+// Fills any room on the list with the newest of another's families, as its oldest.
+pub fn Recent.fill_from(edit self, other: Recent) {
+  // None of this list's own is dropped or moved.
+  claim @families.starts_with(old @families)
+  claim every family in @families { (old @families).has(family) or other.families.has(family) }
+  claim @families.size == 180 or every family in other.families { @families.has(family) }
+
+  for family in other.families {
+    if @families.size < max_families { @families.push_unique(family) }
+  }
+}

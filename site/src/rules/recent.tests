@@ -1,4 +1,4 @@
-import ./samples { sample }
+import ./samples { families_of, sample }
 import ./scheduler { weave }
 
 test "in lesson after lesson, a family only returns after 180 others" {
@@ -18,4 +18,11 @@ test "a family that's seen again moves to the front" {
   var recent = Recent {}
   for family in [coil, stag, coil, coil] { recent.add(family) }
   expect recent.families == [coil, stag]
+}
+
+test "another list's families come after these, once each, and its oldest are left out" {
+  (ours, theirs) = (families_of(:shell)[..177].list(), families_of(:beetle)[..5].list())
+  var recent = Recent { families: ours }
+  recent.fill_from(Recent { families: [theirs[0], ours[9], theirs[0]] + theirs[1..] })
+  expect recent.families == ours + theirs[..3]
 }

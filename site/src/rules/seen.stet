@@ -33,3 +33,11 @@ pub fn Seen.add(edit self, specimen: Specimen) {
 
   @families[byte_of(specimen.family)] |= bit_of(specimen)
 }
+
+pub fn Seen.add_all(edit self, other: Seen) {
+  claim every specimen: Specimen {
+    @has(specimen) == ((old self).has(specimen) or other.has(specimen))
+  }
+
+  @families = List.filled_by(family_count, at => @families[at] | other.families[at])
+}

@@ -15,3 +15,12 @@ test "a specimen is counted apart from its cousins, and keeps its place in what'
   expect [0, 216, 539].map(at => seen.families[at]) == [1, 16, 2]
   expect json.decode<Seen>(json.encode(seen)) == seen
 }
+
+test "two counts add up, even within a family" {
+  var ours = Seen(), theirs = Seen()
+  ours.add(sample(:coil))
+  theirs.add(sample(:coil).cousin(:color))
+  theirs.add(sample(:stag))
+  ours.add_all(theirs)
+  expect ours.families.filter(byte => byte != 0) == [5, 1]
+}
