@@ -2,6 +2,7 @@
 import storage
 import ./rules/backup { Backup }
 import ./rules/card { Card, Gradebook, newest_first, read_gradebook }
+import ./rules/merge { Merge }
 import ./rules/recent { Recent }
 import ./rules/seen { Seen }
 import ./rules/specimen { Family, Specimen }
@@ -41,4 +42,33 @@ pub fn backup() -> Backup {
   catch_up()
   @saved_gradebook.read_again()
   Backup { seen: if @saved_seen.is_unreadable { none } else { @seen }, recent: @recent, cards: @cards }
+}
+
+pub fn plan_merge(offered: [Card]) -> Merge {
+  @saved_gradebook.read_again()
+  Merge(@gradebook.cards, offered)
+}
+
+pub type Outcome = saved | cards_unsaved | count_unsaved
+
+// The count goes first, so that no card is ever here without it.
+pub fn bring_in(offered: Backup, merge: Merge) -> Outcome {
+  if offered.seen is some(theirs) {
+    @saved_seen.change(counted => counted.add_all(theirs))
+    if @saved_seen.has_failed { return :count_unsaved }
+  }
+
+  are_cards_saved = save_merged(merge)
+  @saved_recent.change(met => met.fill_from(offered.recent))
+  if are_cards_saved { :saved } else { :cards_unsaved }
+}
+
+fn save_merged(merge: Merge) -> Bool {
+  before = @gradebook
+  if not @saved_gradebook.change(book => merge.apply(edit book)) { return false }
+  if not @saved_gradebook.has_failed { return true }
+
+  // A slot holds on to a change that it couldn't save, and would slip it in with the next card.
+  @saved_gradebook.change(book => book = before)
+  false
 }

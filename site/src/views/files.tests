@@ -1,13 +1,14 @@
-import test_tabs { BrowserTab, open_tab }
+import test_tabs { BrowserTab, css, open_tab }
 import ../rules/backup { Backup }
-import ../rules/card { Gradebook }
+import ../rules/card { Card, Gradebook }
 import ../rules/recent { Recent }
 import ../rules/samples { all_but, card_on, families_of }
-import ./gradebook { gradebook_with }
+import ../rules/seen { Seen }
+import ./gradebook { days_in, gradebook_with, open_row, scores_in }
 
 with test_tabs
 
-fn saved_by(tab: BrowserTab) -> Text {
+pub fn saved_by(tab: BrowserTab) -> Text {
   tab.click("Save to a file")
   files = tab.downloads()
   expect files.size == 1 and files[0].name.ends_with(".json")
@@ -29,4 +30,137 @@ test "a damaged count isn't passed off as an empty one" {
   tab = gradebook_with([card_on(1, 7, 12)])
   tab.store(:local, "seen", `{"families":[1]}`)
   expect json.decode<Backup>(saved_by(tab)).seen is none
+}
+
+pub fn choose(tab: BrowserTab, contents: [u8]) {
+  tab.add_file("chosen", "application/json", contents)
+  tab.type(css("input[type=file]"), "chosen")
+}
+
+fn file_of(cards: List<Card>, seen: Seen? = all_but(families_of(:shell))) -> Text {
+  json.encode(Backup { seen, recent: Recent { families: families_of(:beetle) }, cards })
+}
+
+fn says(tab: BrowserTab, words: Str) -> Bool { tab.has_text(css("dialog"), words) }
+
+fn news_in(tab: BrowserTab) -> Text { tab.texts(css(".news")).join("") }
+
+fn all_stored(tab: BrowserTab) -> List<(Text, Text?)> {
+  tab.stored_keys(:local).map(key => (key, tab.stored(:local, key)))
+}
+
+fn each_card_in(tab: BrowserTab) -> List<Text> {
+  List.filled_by(scores_in(tab).size, row => {
+    open_row(tab, row + 1)
+    screen = tab.screen()
+    tab.click("Back to the gradebook")
+    screen
+  })
+}
+
+test "a file's cards only come in once that's agreed, read as they did, and never come in twice" {
+  set_time_limit(120s)
+  first = gradebook_with([card_on(3, 30, 36), card_on(2, 17, 24), card_on(1, 7, 12)], browser: "A")
+  screens = each_card_in(first)
+  file = saved_by(first)
+
+  tab = open_tab("/", browser: "B")
+  tab.click("Open the gradebook")
+  choose(tab, file)
+  expect says(tab, "Its cards: 3 new, 0 already here and 0 unreadable.")
+  expect not says(tab, "won't fit") and not says(tab, "may return") and not says(tab, "dropped")
+  tab.click("Cancel")
+  expect scores_in(tab) == [] and all_stored(tab) == [] and news_in(tab) == ""
+
+  choose(tab, file)
+  tab.click("Bring it in")
+  expect news_in(tab) == "The file has been brought in."
+  for key in ["seen", "recent"] { expect tab.stored(:local, key) == first.stored(:local, key) }
+  tab.reload()
+  tab.click("Open the gradebook")
+  expect each_card_in(tab) == screens and screens[2].contains("Jan 1, 2026")
+
+  choose(tab, file)
+  expect says(tab, "Its cards: 0 new, 3 already here and 0 unreadable.")
+  tab.click("Bring it in")
+  expect scores_in(tab) == ["30 of 36", "17 of 24", "7 of 12"]
+}
+
+// Cards that differ only in their days, which are counted from the first of January.
+fn cards_on(days: [Int]) -> List<Card> {
+  card = card_on(1, 7, 12)
+  days.map(day => Card { ..card, finished_at: card.finished_at + 24h * (day - 1) })
+}
+
+test "of 60 cards the newest 50 are kept, and the dialog says so first" {
+  set_time_limit(120s)
+  tab = gradebook_with(cards_on(List.filled_by(30, at => 2 * at + 2)))
+  choose(tab, file_of(cards_on(List.filled_by(30, at => 2 * at + 1))))
+  expect says(tab, "Its cards: 30 new, 0 already here") and says(tab, "the oldest 10 won't fit")
+  expect says(tab, "You would lose 5 of the cards that you have here.")
+  tab.click("Bring it in")
+  days = ["Mar 1"]
+    + List.filled_by(28, at => "Feb {28 - at}")
+    + List.filled_by(21, at => "Jan {31 - at}")
+  expect days_in(tab.texts(css("td.finished"))) == days
+  tab.click("Back to the start")
+  expect days_in(tab.texts(css(".past small"))) == days[..6]
+}
+
+test "two cards with no lesson's shape are called unreadable, and the other two come in" {
+  var cards = [1, 2, 3, 4].map(day => card_on(day, 10 + day, 24))
+  cards[2].answers.pop()
+  second = json.encode(cards[1])
+  altered = second.replace("\"gap\":{cards[1].answers[0].question.gap},", `"gap":99,`)
+  tab = gradebook_with([])
+  choose(tab, file_of(cards).replace(second, altered))
+  expect says(tab, "Its cards: 2 new, 0 already here and 2 unreadable.")
+  tab.click("Bring it in")
+  expect scores_in(tab) == ["14 of 24", "11 of 24"]
+}
+
+test "an empty file, a photograph and a file over 2 MB are refused, and change nothing" {
+  set_time_limit(120s)
+  tab = gradebook_with([card_on(1, 7, 12)])
+  before = all_stored(tab)
+  photograph: List<u8> = [0xff, 0xd8, 0xff, 0xe0] + List.filled_by(5000, at => u8.wrap(at * at))
+  good = file_of([card_on(2, 8, 12)])
+  for (contents, reason) in [
+    (List<u8>(), "is empty"),
+    (photograph, "Nothing in that file could be read"),
+    (good.pad_end(2_000_001).into_bytes(), "over 2 MB"),
+  ] {
+    choose(tab, contents)
+    expect news_in(tab).contains(reason) and tab.count(css("dialog")) == 0
+    expect all_stored(tab) == before and scores_in(tab) == ["7 of 12"]
+  }
+
+  choose(tab, good.pad_end(2_000_000))
+  expect says(tab, "1 new") and news_in(tab) == ""
+}
+
+test "when storage is full the page says so, and the old cards stay, even after the next save" {
+  cards = [3, 2, 1].map(day => card_on(day, day, 12))
+  tab = gradebook_with(cards)
+  tab.set_storage_full(true)
+
+  // Without a count, it's the cards' own save that fails.
+  seen: Seen? = if each(true, false) { all_but([]) } else { none }
+  choose(tab, file_of([4, 5, 6, 7, 8].map(day => card_on(day, day, 12)), seen: seen))
+  tab.click("Bring it in")
+  expect news_in(tab).contains("cards couldn't be saved")
+  expect news_in(tab).contains("specimens may return") == (seen is not none)
+  expect scores_in(tab) == ["3 of 12", "2 of 12", "1 of 12"]
+
+  if each(true, false) {
+    tab.reload()
+    tab.click("Open the gradebook")
+    expect scores_in(tab) == ["3 of 12", "2 of 12", "1 of 12"]
+  } else {
+    tab.set_storage_full(false)
+    tab.click(css("tbody tr:first-child input"))
+    tab.click("Remove these")
+    tab.click("Remove")
+    expect tab.stored(:local, "gradebook") == json.encode(Gradebook { cards: cards[1..].list() })
+  }
 }
