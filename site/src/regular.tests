@@ -7,6 +7,7 @@ import ./pupil { Pupil, attributes_in, begin }
 import ./rules/samples { all_but, families_of }
 import ./rules/seen { Seen }
 import ./rules/specimen { all_families, members_of }
+import ./views/files { choose, saved_by }
 import ./words/names { describe }
 
 with test_tabs
@@ -55,6 +56,43 @@ test "the 480 questions of a newcomer's first 20 lessons picture 960 different s
   }
 
   expect regular.paired.size == 960
+}
+
+test "after a file with no cards is brought in, ten lessons picture nothing that its browser did" {
+  set_time_limit(10m)
+  first = open_tab("/", browser: "A")
+  var regular = Regular {}
+  for _ in 0..20 {
+    first.click("Begin the lesson")
+    regular.sit(first)
+    first.reload()
+  }
+
+  first.click("Begin the lesson")
+  while first.name_of(css(".pips")) != "12 of 24 questions answered" { regular.watch(first) }
+  regular.seen.extend(attributes_in(first, "main", ".picture", "aria-label"))
+  first.click("Pause")
+  first.click("Leave the lesson")
+  first.click("Erase them")
+  first.click("Erase")
+  first.click("Open the gradebook")
+  file = saved_by(first)
+  first.close()
+
+  tab = open_tab("/", browser: "B")
+  tab.click("Open the gradebook")
+  choose(tab, file)
+  expect tab.has_text(css("dialog"), "0 new, 0 already here and 0 unreadable")
+  tab.click("Bring it in")
+  var newcomer = Regular {}
+  for _ in 0..10 {
+    tab.reload()
+    tab.click("Begin the lesson")
+    expect not tab.has_text(css("body"), "collection")
+    newcomer.sit(tab)
+  }
+
+  expect newcomer.paired.size == 480 and not newcomer.seen.has_any(regular.seen)
 }
 
 // Looks at each page of the report card that's open, and closes it.

@@ -1,4 +1,5 @@
 import test_tabs { BrowserTab, css, open_tab }
+import ../archive { begin_short_lesson }
 import ../rules/backup { Backup }
 import ../rules/card { Card, Gradebook }
 import ../rules/recent { Recent }
@@ -163,4 +164,109 @@ test "when storage is full the page says so, and the old cards stay, even after 
     tab.click("Remove")
     expect tab.stored(:local, "gradebook") == json.encode(Gradebook { cards: cards[1..].list() })
   }
+}
+
+test "the count and the list gain the file's, even if no card is new" {
+  cards = [card_on(1, 7, 12)]
+  tab = gradebook_with(cards)
+  (shells, pods) = (families_of(:shell), families_of(:seedpod))
+  tab.store(:local, "seen", json.encode(all_but(shells[..100].list() + pods)))
+  tab.store(:local, "recent", json.encode(Recent { families: pods[..30].list() }))
+  choose(tab, file_of(cards))
+  tab.click("Bring it in")
+  expect tab.stored(:local, "seen") == json.encode(all_but(shells[..100]))
+  expect tab.stored(:local, "recent")
+    == json.encode(Recent { families: pods[..30].list() + families_of(:beetle)[..150] })
+}
+
+test "a file whose count is spent leads to the usual warning, in every tab" {
+  (tab, other) = (gradebook_with([]), open_tab("/"))
+  choose(tab, file_of([], seen: all_but([])))
+  tab.click("Bring it in")
+  tab.click("Back to the start")
+  chosen = if each(true, false) { tab } else { other }
+  chosen.click("Begin the lesson")
+  expect says(chosen, "You've been through the whole collection")
+}
+
+test "if a file's count can't be read, the dialog says so, and the count here is left alone" {
+  tab = gradebook_with([])
+  count = json.encode(all_but(families_of(:beetle)))
+  tab.store(:local, "seen", count)
+  choose(tab, file_of([card_on(1, 7, 12)]).replace(`"seen":{"families":"`, `"seen":{"families":"#`))
+  expect says(tab, "1 new") and says(tab, "specimens may return")
+  tab.click("Bring it in")
+  expect scores_in(tab) == ["7 of 12"] and tab.stored(:local, "seen") == count
+}
+
+test "a byte that isn't text costs only the card that it's in" {
+  var bytes = file_of([card_on(2, 8, 12), card_on(1, 7, 12)]).into_bytes()
+  bytes[bytes.size - 100] = 0xff
+  tab = gradebook_with([])
+  choose(tab, bytes)
+  expect says(tab, "1 new, 0 already here and 1 unreadable") and not says(tab, "may return")
+}
+
+test "the dialog says that a damaged card here will be dropped" {
+  tab = gradebook_with([])
+  tab.store(:local, "gradebook", `{"cards":[{"fin,` + json.encode(card_on(2, 7, 12)) + `]}`)
+  choose(tab, file_of([card_on(1, 5, 12)]))
+  expect says(tab, "What couldn't be read of your own cards will be dropped.")
+  tab.click("Bring it in")
+  expect scores_in(tab) == ["7 of 12", "5 of 12"]
+}
+
+test "a card that another tab saves while the dialog is open isn't lost without a word" {
+  set_time_limit(120s)
+  cards = cards_on(List.filled_by(49, at => at + 1))
+  tab = gradebook_with(cards)
+  choose(tab, file_of(cards_on([70])))
+  expect says(tab, "1 new") and not says(tab, "won't fit")
+  changed = json.encode(Gradebook { cards: [card_on(60, 12, 12)] + cards })
+  tab.store(:local, "gradebook", changed, is_heard: each(true, false))
+  tab.click("Bring it in")
+  expect says(tab, "Another tab") and says(tab, "You would lose 1 of")
+  expect all_stored(tab) == [("gradebook", changed)]
+  tab.click("Bring it in")
+  expect scores_in(tab).size == 50 and scores_in(tab)[..2] == ["7 of 12", "12 of 12"]
+}
+
+test "two tabs that bring in files at the same time keep both, and count a shared card once" {
+  tabs = [gradebook_with([]), gradebook_with([])]
+  for at, tab in tabs {
+    choose(tab, file_of([card_on(1, 1, 12), card_on(at + 2, at + 2, 12)]))
+  }
+
+  for tab in tabs { tab.click("Bring it in") }
+  expect says(tabs[1], "1 new, 1 already here")
+  tabs[1].click("Bring it in")
+  for tab in tabs { expect scores_in(tab) == ["3 of 12", "2 of 12", "1 of 12"] }
+}
+
+test "a lesson that's just finished is kept, though a file brought 50 cards from the future" {
+  set_time_limit(120s)
+  tab = gradebook_with([])
+  choose(tab, file_of(cards_on(List.filled_by(50, at => 40_000 + at)), seen: Seen()))
+  tab.click("Bring it in")
+  tab.click("Back to the start")
+  var pupil = begin_short_lesson(tab)
+  pupil.sit(12, (_, _) => true)
+  tab.reload()
+  tab.click("Open the gradebook")
+  expect scores_in(tab) == List<Text>.filled(49, "7 of 12") + ["12 of 12"]
+}
+
+test "cards from the very ends of time come in, and open" {
+  cards = [-(1 << 59), 1 << 59].map(micros => Card {
+    ..card_on(1, if micros < 0 { 1 } else { 2 }, 12),
+    finished_at: Moment.checked_from_micros(micros) else panic("it's in range"),
+  })
+
+  tab = gradebook_with([])
+  choose(tab, file_of(cards))
+  tab.click("Bring it in")
+  tab.reload()
+  tab.click("Open the gradebook")
+  expect scores_in(tab) == ["2 of 12", "1 of 12"]
+  expect each_card_in(tab).all(screen => screen.contains("Report card"))
 }
