@@ -60,3 +60,10 @@ test "a file with nothing to read has no contents" (text: Str) { expect read_bac
 
 expect read_backup(each("", `{}`, "[]", `{"cards":[]}`, `{"cards":[{"answers":[]}]}`)) is none
 expect read_backup(json.encode(Backup { seen: Seen(), recent: Recent {}, cards: [] })) is not none
+
+test "a file of 2 MB that's nearly all nested braces is read at once, with the card that's in it" {
+  card = card_on(1, 7, 12)
+  text = `{"a":`.repeat(330_000) + json.encode(card) + "}".repeat(330_000)
+  expect braced_parts(text).sum(part => part.size) < 5 * text.size
+  expect read_backup(text)?.readable.cards == [card]
+}
