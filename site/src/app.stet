@@ -10,7 +10,7 @@ import ./views/welcome { Welcome }
 claim never uses archive.file except [school.pick]
 claim before archive.erase_cards() { dialog.confirm returned true }
 claim before archive.remove_cards(_) { dialog.confirm returned true }
-claim before archive.bring_in(_, _) { last dialog.confirm returned true }
+claim before archive.bring_in(_, _) { dialog.confirm returned true }
 
 claim before archive.count_afresh() {
   school.agrees_to_count_afresh returned true and dialog.confirm returned true

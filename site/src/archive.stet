@@ -41,7 +41,11 @@ pub fn count(specimen: Specimen) { @saved_seen.change(counted => counted.add(spe
 pub fn backup() -> Backup {
   catch_up()
   @saved_gradebook.read_again()
-  Backup { seen: if @saved_seen.is_unreadable { none } else { @seen }, recent: @recent, cards: @cards }
+  Backup {
+    seen: if @saved_seen.is_unreadable { none } else { @seen },
+    recent: @recent,
+    cards: @cards,
+  }
 }
 
 pub fn plan_merge(offered: [Card]) -> Merge {

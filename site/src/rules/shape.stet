@@ -2,34 +2,23 @@
 import ./question { Band }
 import ./scheduler { Length }
 import ./seen { family_count }
-import ./sitting { Answer, count_in, is_always_even }
+import ./sitting { Answer, Sitting, count_in, is_always_even }
 import ./specimen { Feature }
 
 pub fn has_lesson_shape(answers: [Answer]) -> Bool {
-  claim if result { answers.size is 12 | 24 | 36 and is_always_even(answers) }
-  claim if result {
-    every band: Band {
-      every feature: Feature {
-        12 * answers.count(answer => {
-          answer.question.feature == feature
-            and band.shortest <= answer.question.gap <= band.longest
-        }) == answers.size
-      }
-    }
-  }
-
-  claim if result { has_own_slides(answers) }
-
-  // A card draws a dot for every slide, so one with billions would hang the page.
-  claim if result {
-    every answer in answers { answer.position < 576 }
-  }
+  claim result
+    == (answers.size is 12 | 24 | 36
+      and is_always_even(answers)
+      and has_features_level(answers)
+      and has_own_slides(answers)
+      and every answer in answers { answer.position < 540 + answers.size })
 
   Length.all.any(length => length.question_count() == answers.size)
     and keeps_bands_even(answers)
     and asks_features_equally(answers)
     and follows_slides(answers)
-    // Each study slide takes a family, so no lesson has more of them than there are families.
+    // Each study slide takes a family, so no lesson has more of them than there are families. A
+    // card draws a dot for every slide, and one with billions would hang the page.
     and answers.all(answer => answer.position < family_count + answers.size)
 }
 
@@ -53,19 +42,33 @@ fn asked_in(answers: [Answer], band: Band) -> Int {
   answers.count(answer => answer.question.band() == band)
 }
 
+spec fn has_features_level(answers: [Answer]) -> Bool {
+  every band: Band {
+    every feature: Feature {
+      12 * answers.count(answer => {
+        answer.question.feature == feature and band.shortest <= answer.question.gap <= band.longest
+      }) == answers.size
+    }
+  }
+}
+
 fn asks_features_equally(answers: [Answer]) -> Bool {
-  share = answers.size / (Band.all.size * Feature.all.size)
+  claim result == has_features_level(answers)
+
+  pairings = Band.all.size * Feature.all.size
   Band.all.all(band => {
     Feature.all.all(feature => {
-      answers.count(answer => answer.question.band() == band and answer.question.feature == feature)
-        == share
+      asked = answers.count(
+        answer => answer.question.band() == band and answer.question.feature == feature
+      )
+      pairings * asked == answers.size
     })
   })
 }
 
 // The questions come in order, and test different specimens. Each gap reaches back to a slide that
 // isn't a question's, and that no other gap reaches.
-pub spec fn has_own_slides(answers: [Answer]) -> Bool {
+spec fn has_own_slides(answers: [Answer]) -> Bool {
   every at, answer in answers {
     studied_at = answer.position - answer.question.gap - 1
     studied_at >= 0 and every other_at, other in answers {
@@ -77,6 +80,11 @@ pub spec fn has_own_slides(answers: [Answer]) -> Bool {
         })
     }
   }
+}
+
+// So that rule never turns away a card that was honestly earned.
+pub proof fn real_answers_have_own_slides(sitting: Sitting) {
+  claim has_own_slides(sitting.answers)
 }
 
 fn follows_slides(answers: [Answer]) -> Bool {

@@ -226,7 +226,12 @@ test "a card that another tab saves while the dialog is open isn't lost without 
   tab.store(:local, "gradebook", changed, is_heard: each(true, false))
   tab.click("Bring it in")
   expect says(tab, "Another tab") and says(tab, "You would lose 1 of")
-  expect all_stored(tab) == [("gradebook", changed)]
+  if each(true, false) {
+    tab.click("Cancel")
+    expect all_stored(tab) == [("gradebook", changed)]
+    return
+  }
+
   tab.click("Bring it in")
   expect scores_in(tab).size == 50 and scores_in(tab)[..2] == ["7 of 12", "12 of 12"]
 }

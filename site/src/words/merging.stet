@@ -10,16 +10,23 @@ pub fn forecast(contents: Contents, merge: Merge, is_damaged: Bool) -> Text {
   ]
 
   if merge.left_out_count > 0 {
-    sentences.push("The gradebook keeps {max_cards}, so the oldest {merge.left_out_count} won't fit.")
+    sentences.push(
+      "The gradebook keeps {max_cards}, so the oldest {merge.left_out_count} won't fit."
+    )
     sentences.push("You would lose {merge.lost_count} of the cards that you have here.")
   }
 
-  if is_damaged { sentences.push("What couldn't be read of your own cards will be dropped.") }
-  sentences.push(if contents.readable.seen is none {
-    "Its count of specimens couldn't be read, so specimens may return."
-  } else {
-    "Its count of specimens will be added to yours, so the collection may run out sooner."
-  })
+  if is_damaged {
+    sentences.push("What couldn't be read of your own cards will be dropped.")
+  }
+
+  sentences.push(
+    if contents.readable.seen is none {
+      "Its count of specimens couldn't be read, so specimens may return."
+    } else {
+      "Its count of specimens will be added to yours, so the collection may run out sooner."
+    }
+  )
 
   sentences.join(" ")
 }
