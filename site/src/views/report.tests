@@ -269,3 +269,11 @@ test "on a phone, each specimen is beside its cousin, and a question takes at mo
     for box in ["html", "#review .questions"] { expect not tab.overflows_horizontally(css(box)) }
   }
 }
+
+test "on paper, each question is still one line of a table" {
+  tab = open_newest([card_on(1, 7, 12)])
+  tab.resize(720, 1000)
+  tab.set_printing(true)
+  cells = tab.bounding_boxes(css("#review tbody tr:first-child td"))
+  expect cells.size == 6 and cells.all(cell => cell.y == cells[0].y)
+}

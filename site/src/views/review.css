@@ -11,8 +11,9 @@
 .questions :global(th) { background: var(--paper); }
 .pages { margin-top: 0.75rem; }
 
-/* At this width the table makes a card of each row. Its two pictures meet in the middle. */
-@media (max-width: 48rem) {
+/* On a screen this narrow, whatever the size of its text, the table makes a card of each row. The two
+   pictures then meet in the middle. On paper it stays a table. */
+@media screen and (max-width: 48rem) and (max-width: 768px) {
   .questions :global(tbody tr) { display: grid; grid-template-columns: 2rem 1fr 1fr 2rem; align-items: baseline; gap: 0.2rem 0.25rem; padding: 0.45rem 0; }
   .questions :global(tbody td) { display: block; grid-row: 1; width: auto; padding: 0; line-height: 1.15; white-space: normal; }
   .questions :global(tbody td::before) { position: static; display: inline; float: none; width: auto; margin: 0; padding: 0; }
