@@ -2,14 +2,14 @@
 
 An owl shows you invented shells, beetles and seedpods, for three seconds each. At any moment a pair may appear, and you pick the one that you saw over its close cousin. Your report card plots your accuracy against the number of slides in between, says whether outline, color or markings faded first, and checks whether you just got tired.
 
-Choose 12, 24 or 36 questions, and begin. Answer with a click, or with ← and →. P pauses. Your last 50 report cards stay in your browser, and can be pooled into one curve.
+Choose 12, 24 or 36 questions, and begin. Answer with a click, or with ← and →. P pauses. Your newest 50 report cards stay in your browser, in a gradebook where you can follow your progress, pool them into one curve, or save them to a file.
 
     stet run --watch    # serves the page on port 8080
     stet prove          # proves the rules
     stet test           # runs the tests
     stet release        # writes the site to site/dist
 
-The page is written in Stet, whose pages are experimental. It has only been tried in Chromium. Running it needs Node 22.15 or later, and two of the tests need Chromium.
+The page is written in Stet, whose pages are experimental. It has only been tried in Chromium. Running it needs Node 22.15 or later, and five of the tests need Chromium.
 
 ## The gradebook
 
@@ -33,11 +33,12 @@ The first screen shows your newest six cards. The gradebook lists them all, newe
 Files have these limits.
 
 - **Two browsers may have taught the same specimen** before they were merged, so it can be on two cards.
+- **A file that's cut short** can't say how many cards it has lost, so the dialog counts only those that left a trace.
 - **An old file brings back** cards that you've since removed or erased, and a count that was spent before you started afresh.
 
 ## How long the collection lasts
 
-There are 540 families of eight specimens, and ten families are kept for the first screen. The browser counts each specimen that's been on your screen, on a slide or on a report card, whether or not you finished the lesson. A reload doesn't change the count, and nor does erasing your cards. A lesson teaches no specimen that's been counted, and sets none against a cousin that has. It also avoids the last 180 families that you saw, which is about four lessons of 24 questions.
+There are 540 families of eight specimens, and ten families are kept for the first screen. The browser counts each specimen that's been on your screen, on a slide or on a report card, whether or not you finished the lesson. A reload doesn't change the count, and nor does erasing or removing cards. A lesson teaches no specimen that's been counted, and sets none against a cousin that has. It also avoids the last 180 families that you saw, which is about four lessons of 24 questions.
 
 **That lasts for about 95 lessons of 12 questions, 54 of 24, or 37 of 36.** When too little is left for the lesson that you chose, you're told before its first slide. If you carry on, the count starts afresh, and specimens may return. If you don't, it stays as it is, and a shorter lesson may still fit.
 
@@ -68,10 +69,18 @@ These are proved for the report card.
 - A feature has faded at the first band where its score is under 75%, and stays under as each longer band is counted in. So one that you never missed hasn't faded, and one that's under 75% in all, or in the longest band, has.
 - A fade is clear if the 95% Wilson interval of the feature's answers, in that band and all longer ones together, lies wholly under 75%. It's proved that just those answers are used, and that a clear fade takes at least two misses and a score under 75%. The interval's arithmetic is only tested.
 - The features that are picked out as first are just those that faded earliest, and clearly. If none of the earliest is clear, none is picked out.
-- Pooling adds the open card only if it isn't among the saved ones, and leaves out none of the others. Adding to the 50 cards or to the 180 families drops only the oldest.
-- Only a pick can ask the archive to save a card, and it's only asked to erase them after a yes in a dialog. What the archive then writes is only tested. This relies on Stet's experimental model of pages.
+- "All N lessons" adds the open card only if it isn't among the saved ones, and leaves out none of the others. Adding to the 50 cards keeps the new one, and drops only the oldest of the rest. Adding to the 180 families drops only the oldest.
 
-The proofs stop at the values that the views are given. None says what's drawn or when, or that the page passes the right count and list of families to the lesson, or the right card to the archive.
+These are proved for the gradebook and its files.
+
+- The list has each card once, newest first. The trend's halves are the same size, and leave out only the middle card.
+- **A pool has exactly the answers of the cards that it's given.** That those are the ticked ones is only tested. Removing takes out just the cards that it's given.
+- **A merge never counts a lesson twice or alters a card.** It keeps at most 50, and only leaves one out for 50 that are at least as new. Its figures for new, already here and left out are exact. It's only applied to the cards that it was worked out from, and then costs you just as many as it said. That the dialog shows those figures is only tested.
+- A file's card is only accepted if it has a lesson's shape, and the check for that passes just the cards that are described above. Decoding the file, and counting its unreadable cards, are only tested.
+- **A merged count has just the specimens of the two counts,** and lessons avoid all of a count, as above. Filling the list drops and moves none of its own families, and only leaves out one of the file's if it's full.
+- Only a pick can ask the archive to add a lesson's card. It's only asked to erase cards, remove them or bring in a file after a yes in a dialog. What the archive then writes is only tested. This relies on Stet's experimental model of pages.
+
+The proofs stop at the values that the views are given. None says what's drawn or when, or that the page passes the right count and list of families to the lesson, or the right card or file to the archive.
 
 ## What's only tested
 
@@ -85,10 +94,13 @@ The proofs stop at the values that the views are given. None says what's drawn o
 - That each specimen that's pictured, on a slide or on an old card, is counted and has its family put on the list, and that a lesson is given both as they grow, even in another tab. A simulated regular (`regular.tests`) takes 20 lessons, and never forgets a picture.
 - That the page warns you just when leaving would lose answers, and that the keyboard can bring up whatever a chart's tooltips say.
 - Where a point stands within its band, the intervals, the check for tiredness and the card's sentences. The 95% interval is compared with the textbook's for every score that a pool can have. The card says "may have" of a fade that isn't clear, and says that the curve fell or rose only if its first and last 80% bars are apart.
-- That a damaged card costs no other, even if what's saved is no longer JSON.
+- That a damaged card costs no other, even if what's saved, or a file, is no longer JSON.
+- That every real lesson's card passes the check for shape, and reads the same in another browser. That a file's count reaches the next lesson, which the regular tries with 20 lessons in one browser and 10 in another.
+- The trend's chart and sentence, and what happens when storage is full or another tab changes the cards during a dialog.
+- That the gradebook fits a 390 px phone, and that a question there takes at most 150 px. That's with Liberation Serif, where the wordiest takes 130 px, so another font has room for one more line.
 - All else that the page draws, and its timing, keys, pauses and saving. A simulated pupil (`pupil.tests`) sits whole lessons knowing only the drawings and words that were on the screen, and counts each gap for itself. The report card is compared with its notes.
 
-What's read back from the browser is checked at run time, but only for its form, such as gaps from 0 to 29 and at most 180 families. A saved card isn't checked again for balance. One that can't be read is left out, and the first screen says so until the next card is saved, which drops it, or the cards are erased.
+What's read back from the browser is checked at run time, but only for its form, such as gaps from 0 to 29 and at most 180 families. A card is checked for a lesson's shape as it comes from a file, but not once it's saved. One that can't be read is left out, and the first screen and the gradebook say so until the cards are next saved, which drops it.
 
 ## Where the brief was silent
 
@@ -103,4 +115,4 @@ What's read back from the browser is checked at run time, but only for its form,
 
 It's all in site/src. `rules/` has the proved rules, `art/` draws the specimens, `words/` has their names and the teacher's sentences, and `views/` has the screens. `school.stet` runs a lesson, and `archive.stet` saves.
 
-The page uses Stet's look, data table, dialogs, tabs, tooltips, shortcuts and icons. It leaves out toasts, since feedback has to come and go with its slide. Stet has no part for charts here, so those are plain SVG.
+The page uses Stet's look, data table, dialogs, tabs, tooltips, shortcuts, icons and the file button from uploads. It leaves out toasts, since feedback has to come and go with its slide, and word of a file has to stay until the next one is chosen. Nothing is sent anywhere, so it has no use for the queue of uploads. Stet has no part for charts here, so those are plain SVG.
