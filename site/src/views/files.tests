@@ -275,3 +275,27 @@ test "cards from the very ends of time come in, and open" {
   expect scores_in(tab) == ["2 of 12", "1 of 12"]
   expect each_card_in(tab).all(screen => screen.contains("Report card"))
 }
+
+test "a card that full storage couldn't take goes into a file, and outlasts a merge that fails" {
+  set_time_limit(120s)
+  tab = gradebook_with([card_on(1, 7, 12)])
+  tab.set_storage_full(true)
+  tab.click("Back to the start")
+  var pupil = begin_short_lesson(tab)
+  pupil.sit(12, (_, _) => true)
+  tab.click("Back to the start")
+  tab.click("Open the gradebook")
+  expect json.decode<Backup>(saved_by(tab)).cards.size == 2
+
+  file = file_of([card_on(2, 8, 12)], seen: none)
+  choose(tab, file)
+  tab.click("Bring it in")
+  expect scores_in(tab).sorted() == ["12 of 12", "7 of 12"]
+
+  tab.set_storage_full(false)
+  choose(tab, file)
+  tab.click("Bring it in")
+  tab.reload()
+  tab.click("Open the gradebook")
+  expect scores_in(tab).sorted() == ["12 of 12", "7 of 12", "8 of 12"]
+}
