@@ -11,17 +11,29 @@ Choose 12, 24 or 36 questions, and begin. Answer with a click, or with ‚Üê and ‚
 
 The page is written in Stet, whose pages are experimental. It has only been tried in Chromium. Running it needs Node 22.15 or later, and five of the tests need Chromium.
 
+## Finishing early
+
+"Finish early", in the pause, ends the lesson at once and opens a report card. It can be had from your 12th answer until you give the last, which makes the card by itself. So a lesson of 12 questions can't finish early.
+
+**The card holds your first 12 answers, or your first 24 once you've given that many.** Any later ones are left off, so 23 answers make a card of 12. Only at each twelfth answer has every feature been asked about equally in every band of gaps, and the card's findings, its pools and its files all rely on that.
+
+- The pause says beforehand how many answers the card will have, and whether any will be left off. Until there are 12, the button is disabled, and the pause says how many more it takes.
+- A question that's open is neither right nor missed, and isn't on the card.
+- The card is an ordinary one, dated when you finish. A lesson never gets two.
+- All that the lesson showed stays in the count of specimens, whether or not it's on the card.
+
 ## The gradebook
 
 The first screen shows your newest six cards. The gradebook lists them all, newest first by finishing time, and any of them opens.
 
 - Its chart has a dot for each card, oldest first, with an 80% bar. From four cards on, a sentence compares all the answers on the older half with those on the newer half, by the main curve's rule. The middle card of an odd number is left out.
 - "Pool these" opens a report of just the ticked cards, and needs two or more. "Remove these" asks first, and leaves the count of specimens and the list of families alone. Ticks last until you leave the screen.
+- "Erase them", on the first screen, erases every card, and its question says how many that is. You're asked again if another tab has made it more meanwhile.
 - A lesson that you finish is always kept, with the newest 49 of the others, even if all of those are dated later. After that it's a card like any other, and goes by its date.
 
 ## Files
 
-"Save to a file" downloads your readable cards, the count of specimens and the list of families. "Bring in a file" merges such a file with what's here. It first says how many of the file's cards are new, already here and unreadable, how many of the oldest won't fit, and how many of those are yours. Nothing changes unless you agree, and you're asked again if another tab has changed your cards meanwhile.
+"Save to a file" downloads your readable cards, the count of specimens and the list of families. "Bring in a file" merges such a file with what's here. It first says how many of the file's cards are new, already here and unreadable, how many of the oldest won't fit, and how many of those are yours, if any are. Nothing changes unless you agree, and you're asked again if another tab has changed your cards meanwhile.
 
 - Cards with the same time and answers are one card, and the newest 50 of both sets are kept. In a tie for the last place, yours stays.
 - A file's card is unreadable unless it has a lesson's shape. That's 12, 24 or 36 answers in the order of their slides, with bands and features balanced as below, no specimen tested twice, and each gap reaching back to a study slide of its own. No lesson has more study slides than the collection has families. The other cards still come in, even from a file that's no longer JSON.
@@ -108,7 +120,7 @@ What's read back from the browser is checked at run time, but only for its form,
 - The line for fading is 75%, which is halfway between knowing and guessing. Ties are all named, unless only some of them are clear.
 - A clear fade can still be chance. A simulated player who gets 85% at every gap has a feature named outright on about 7% of 24-question cards, and on under 1% of pools of five. One who gets 90%, but tires and guesses through the last third, has one named on about 10% and 7%.
 - The fourth question from the end always has a gap of 14 or more, to make up for the first such question having to come late.
-- A pause hides the slide and stops its clock, and hiding the tab pauses. A lesson that's left or reloaded before its last answer gets no card, since part of a lesson isn't balanced. Once you've given an answer, the browser asks before the page goes.
+- A pause hides the slide and stops its clock, and hiding the tab pauses. A lesson that's left or reloaded before its last answer gets no card, even if it could have finished early. Once you've given an answer, the browser asks before the page goes.
 - This is a game, and not a calibrated test. One lesson has few questions, and nobody has measured whether the three kinds of cousin are equally hard to tell apart.
 
 ## The code
