@@ -6,7 +6,7 @@ import ./sitting { Answer, Sitting, count_in, is_always_even }
 pub data Card { finished_at: Moment, answers: List<Answer> }
 pub Card is Json
 
-// Part of a lesson isn't balanced, so it gets no card.
+// The card of a whole lesson, which is made at its last answer.
 pub fn card_for(sitting: Sitting, now: Moment) -> Card? {
   claim (result is not none)
     == (sitting.position == sitting.lesson.slides.size - 1 and not sitting.awaits_answer())
@@ -21,6 +21,36 @@ pub fn card_for(sitting: Sitting, now: Moment) -> Card? {
 
   if not sitting.is_on_last_slide() or sitting.awaits_answer() { return none }
   Card { finished_at: now, answers: sitting.answers }
+}
+
+// It takes this many questions to ask about each feature in each band. A card that stopped anywhere
+// in between would be lopsided, and a hard feature could pass for forgetting.
+pub const answers_per_set = 12
+
+// How many answers the card would have if the lesson ended now, which is 0 if there are too few.
+pub fn early_card_size(sitting: Sitting) -> Int {
+  claim result % 12 == 0 and 0 <= result <= sitting.answers.size < result + 12
+
+  sitting.answers.size / answers_per_set * answers_per_set
+}
+
+// The card of a lesson that ends before its last answer.
+pub fn early_card_for(sitting: Sitting, now: Moment) -> Card? {
+  claim (result is not none) == (sitting.answers.size >= 12 and card_for(sitting, now) is none)
+  claim if result is some(card) {
+    card.answers.size == early_card_size(sitting)
+      and card.answers == sitting.answers[..card.answers.size]
+      and card.finished_at == now
+  }
+
+  // A question that's still open is neither right nor missed.
+  claim if result is some(card) and sitting.awaits_answer() {
+    every answer in card.answers { answer.position < sitting.position }
+  }
+
+  size = early_card_size(sitting)
+  if size == 0 or card_for(sitting, now) is not none { return none }
+  Card { finished_at: now, answers: sitting.answers[..size].list() }
 }
 
 // A card takes up to 9 KB, and a browser gives a site about 5 MB.
