@@ -7,7 +7,7 @@ import ./views/report { PooledReport, Report }
 import ./views/welcome { Welcome }
 
 // These hold for every handler and task on the page.
-claim never uses archive.file except [school.pick]
+claim never uses archive.file except [school.pick, school.finish_early]
 claim before archive.erase_cards() { dialog.confirm returned true }
 claim before archive.remove_cards(_) { dialog.confirm returned true }
 claim before archive.bring_in(_, _) { dialog.confirm returned true }

@@ -3,7 +3,7 @@ import router
 import widgets/dialog
 import ./archive
 import ./rules/cabinet { restocked }
-import ./rules/card { Card, card_for }
+import ./rules/card { Card, card_for, early_card_for }
 import ./rules/question { Side }
 import ./rules/scheduler { Length, weave }
 import ./rules/sitting { Sitting }
@@ -84,6 +84,15 @@ pub fn pick(side: Side) {
   }
 }
 
+// The lesson ends as its card is made, so it can't get another.
+pub fn finish_early() {
+  current = @sitting else return
+  finished = early_card_for(current, Clock.now()) else return
+  archive.file(finished)
+  @card = finished
+  @sitting = none
+}
+
 pub fn open_card(chosen: Card) { @card = chosen }
 
 pub fn close_card() { @card = none }
@@ -100,7 +109,7 @@ pub fn resume() { @is_paused = false }
 
 pub fn leave() { @sitting = none }
 
-// Answers aren't saved until the last one, and Back is only an Alt away from the left arrow.
+// Answers aren't saved until there's a card, and Back is only an Alt away from the left arrow.
 task ask_before_losing_answers {
   run while @card is none and @sitting is some(current) and not current.answers.is_empty()
 

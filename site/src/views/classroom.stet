@@ -2,8 +2,10 @@
 import icons { Icon }
 import widgets/dialog
 import widgets/shortcuts { Command }
+import ../rules/card { early_card_size }
 import ../rules/sitting { Sitting }
 import ../school
+import ../words/finishing { early_offer }
 import ../words/patter { remark }
 import ./slides { QuizSlide, StudySlide }
 import ./teacher { Teacher }
@@ -46,7 +48,7 @@ pub view Classroom(sitting: Sitting) {
     </section>
     if school.is_paused {
       <dialog.Dialog aria-label="Paused" on.close={school.resume()} on.keydown={press(event)}>
-        <PauseNotice/>
+        <PauseNotice sitting={sitting}/>
       </dialog.Dialog>
     }
   </main>
@@ -61,16 +63,26 @@ view CurrentSlide(sitting: Sitting) {
   }
 }
 
-view PauseNotice() {
+view PauseNotice(sitting: Sitting) {
   <h2>"The lesson is paused"</h2>
   if school.card is none {
     <p>"Your forgetting isn't, so don't be long. If you leave, this lesson gets no report card."</p>
+    <p id="early-offer">{early_offer(sitting)}</p>
   } else {
     <p>"That was the last question, and your report card is ready."</p>
   }
   <shortcuts.Sheet class="wide-only" commands={commands}/>
   <footer>
     <button on.click={school.leave()}>"Leave the lesson"</button>
+    if school.card is none {
+      <button
+        aria-describedby="early-offer"
+        disabled={early_card_size(sitting) == 0}
+        on.click={school.finish_early()}
+      >
+        "Finish early"
+      </button>
+    }
     <button class="primary" autofocus on.click={school.resume()}>"Resume"</button>
   </footer>
 }

@@ -1,0 +1,172 @@
+import json
+import test_tabs { BrowserTab, css, open_tab, wait }
+import ../pupil { Pupil }
+import ../rules/card { Card, Gradebook }
+
+with test_tabs
+
+fn begin_lesson(tab: BrowserTab, questions: Int) -> Pupil {
+  tab.click(css("strong", text: "{questions} questions"))
+  tab.click("Begin the lesson")
+  Pupil { tab }
+}
+
+// Gives this many answers, missing every fourth, and stops during the last one's feedback.
+fn Pupil.give(edit self, count: Int) {
+  for number in 1..=count {
+    if not @notes.is_empty() { wait(2s) }
+    @answer((_, _) => number % 4 != 0)
+  }
+}
+
+fn offer_in(tab: BrowserTab) -> Text { tab.texts(css("#early-offer")).join("") }
+
+fn score_in(tab: BrowserTab) -> Text { tab.texts(css(".score strong")).join("") }
+
+fn listed_after_reload(tab: BrowserTab) -> List<Text> {
+  tab.reload()
+  tab.texts(css(".past strong"))
+}
+
+// The name, gap and mark of each question, on all the pages of "Every question".
+fn questions_in(tab: BrowserTab) -> List<(Text, Text, Text)> {
+  var rows = List<(Text, Text, Text)>()
+  loop {
+    (gaps, marks) = (tab.texts(css("#review td.gap")), tab.texts(css("#review .mark")))
+    for at, name in tab.texts(css("#review td.seen i")) { rows.push((name, gaps[at], marks[at])) }
+    if tab.count("Next page") == 0 or tab.is_disabled("Next page") { return rows }
+    tab.click("Next page")
+  }
+}
+
+// The same, as the pupil noted them during the lesson.
+fn Pupil.noted(self) -> List<(Text, Text, Text)> {
+  @notes.map(note => {
+    name = @names.get(note.original.words) else panic("it was studied")
+    (Text(name), "{note.gap}", Text(if note.is_right { "Right" } else { "Missed" }))
+  })
+}
+
+test "finishing during the 12th feedback opens a card of 12, which is dated then and saved once" {
+  set_time_limit(120s)
+  tab = open_tab("/")
+  var pupil = begin_lesson(tab, 24)
+  pupil.give(12)
+  tab.click("Pause")
+  expect offer_in(tab) == "If you finish early, your card will have 12 answers."
+  wait(1h)
+  before = Clock.now()
+  tab.click("Finish early")
+  expect score_in(tab) == "9 of 12" and questions_in(tab) == pupil.noted()
+  saved = json.decode<Gradebook>(tab.stored(:local, "gradebook") else "").cards
+  expect saved.size == 1 and before <= saved[0].finished_at <= Clock.now()
+
+  wait(10m)
+  expect score_in(tab) == "9 of 12" and tab.count(css(".stage")) == 0
+  expect listed_after_reload(tab) == ["9 of 12"] and tab.browser_messages() == []
+}
+
+test "a question that's open when the lesson is finished is neither right nor missed" {
+  set_time_limit(120s)
+  tab = open_tab("/")
+  var pupil = begin_lesson(tab, 36)
+  pupil.give(24)
+  wait(2s)
+  pupil.study_until_asked()
+  tab.click("Pause")
+  tab.press("left")
+  expect offer_in(tab) == "If you finish early, your card will have 24 answers."
+  tab.click("Finish early")
+  expect score_in(tab) == "18 of 24" and questions_in(tab) == pupil.noted()
+}
+
+test "answers past a set of 12 are left off the card, as the pause said" {
+  set_time_limit(120s)
+  (questions, given, size, score, last) = each(
+    (24, 13, 12, "9 of 12", "answer"),
+    (24, 23, 12, "9 of 12", "11"),
+    (36, 35, 24, "18 of 24", "11"),
+  )
+
+  tab = open_tab("/")
+  var pupil = begin_lesson(tab, questions)
+  pupil.give(given)
+  wait(2s)
+  tab.click("Pause")
+  expect offer_in(tab)
+    == "If you finish early, your card will have {size} answers. It takes them in sets of 12 to stay balanced, so your last {last} would be left off."
+  tab.click("Finish early")
+  expect score_in(tab) == score and questions_in(tab) == pupil.noted()[..size]
+}
+
+test "the pause says when a lesson can finish early, and one that's resumed ends with one card" {
+  set_time_limit(120s)
+  tab = open_tab("/")
+  var pupil = begin_lesson(tab, 24)
+  for (count, offer) in [
+    (0, "You can finish early after 12 more answers, since a card needs 12."),
+    (11, "You can finish early after 1 more answer, since a card needs 12."),
+    (1, "If you finish early, your card will have 12 answers."),
+  ] {
+    pupil.give(count)
+    tab.click("Pause")
+    expect offer_in(tab) == offer and tab.is_disabled("Finish early") == (pupil.notes.size < 12)
+    tab.click("Resume")
+  }
+
+  pupil.give(12)
+  wait(2s)
+  expect score_in(tab) == "19 of 24" and listed_after_reload(tab) == ["19 of 24"]
+}
+
+test "a lesson of 12 doesn't promise that it can finish early" {
+  tab = open_tab("/")
+  var pupil = begin_lesson(tab, 12)
+  pupil.give(3)
+  tab.click("Pause")
+  expect tab.is_disabled("Finish early")
+  expect offer_in(tab)
+    == "This lesson is too short to finish early. Its card will be ready after 9 more answers."
+}
+
+test "a lesson that could have finished early gets no card if it's left or reloaded" {
+  set_time_limit(120s)
+  tab = open_tab("/")
+  var pupil = begin_lesson(tab, 24)
+  pupil.give(12)
+  tab.click("Pause")
+  is_left = each(true, false)
+  if is_left { tab.click("Leave the lesson") } else { tab.reload() }
+  expect tab.is_visible("Begin the lesson") and listed_after_reload(tab) == []
+  expect tab.browser_messages().has("Leave site?") == not is_left
+}
+
+test "finishing early isn't offered after the last answer, which has made the one card" {
+  set_time_limit(120s)
+  tab = open_tab("/")
+  var pupil = begin_lesson(tab, 24)
+  pupil.give(24)
+  tab.click("Pause")
+  expect not tab.is_visible("Finish early") and offer_in(tab) == ""
+  tab.click(each("Resume", "Leave the lesson"))
+  wait(2s)
+  expect score_in(tab) == "18 of 24" and listed_after_reload(tab) == ["18 of 24"]
+}
+
+test "on a phone the pause fits and keeps the focus on Resume, and the keyboard can finish early" {
+  set_time_limit(120s)
+  tab = open_tab("/")
+  tab.resize(390, 700)
+  var pupil = begin_lesson(tab, 24)
+  pupil.give(14)
+  tab.press("p")
+  expect tab.is_focused("Resume") and not tab.overflows_horizontally(css("dialog"))
+  for box in tab.bounding_boxes(css("dialog, dialog button")) {
+    expect box.x >= 0 and box.x + box.width <= 390 and box.y >= 0 and box.y + box.height <= 700
+  }
+
+  tab.press("shift+tab")
+  expect tab.is_focused("Finish early")
+  tab.press("enter")
+  expect score_in(tab) == "9 of 12" and tab.is_focused(css(".report"))
+}
