@@ -60,13 +60,26 @@ test "a lesson ends on a question, and neither opens nor closes with a distant o
 
 test "on average, the bands are asked within one slide of each other" {
   set_time_limit(120s)
-  asked = sample_of(each(Length.all), each(Player.all)).flat_map(lesson => lesson)
-  means = Band.all.map(band => {
+  means = mean_slides(sample_of(each(Length.all), each(Player.all)).flat_map(lesson => lesson))
+  for mean in means { expect means.all(other => other.is_near(mean, 1.0)) }
+}
+
+// Such a card lacks the last round, which makes up for the first distant question being late.
+test "on a card that's finished early, they're within three slides for 12 answers, and 1.5 for 24" {
+  set_time_limit(120s)
+  (length, size, spread) =
+    each((Length.standard, 12, 3.0), (Length.long, 12, 3.0), (Length.long, 24, 1.5))
+  lessons = sample_of(length, each(Player.all))
+  means = mean_slides(lessons.flat_map(asked => asked[..size].list()))
+  for mean in means { expect means.all(other => other.is_near(mean, spread)) }
+}
+
+// The slide on which each band is asked, on average.
+fn mean_slides(asked: [(Int, Question)]) -> List<F64> {
+  Band.all.map(band => {
     in_band = asked.filter(((_, question)) => question.band() == band)
     F64(in_band.sum(((at, _)) => at)) / F64(in_band.size)
   })
-
-  for mean in means { expect means.all(other => other.is_near(mean, 1.0)) }
 }
 
 fn share<T>(items: [T], is_counted: fn(T) -> Bool) -> F64 {

@@ -30,4 +30,7 @@ h1 { margin: 0; font-size: 1.1rem; font-weight: normal; color: var(--chalk-soft)
   header { grid-template-columns: 5rem 1fr auto; }
   .pips { display: grid; grid-template-columns: repeat(12, auto); }
   .pips span { width: 2.2vw; height: 2.2vw; }
+
+  /* The pause's three buttons take two rows on a phone. */
+  footer button { flex-grow: 1; }
 }

@@ -1,7 +1,10 @@
 import json
 import test_tabs { BrowserTab, css, open_tab, wait }
 import ../pupil { Pupil }
-import ../rules/card { Card, Gradebook }
+import ../rules/card { Gradebook }
+import ../rules/samples { all_but }
+import ./files { choose, each_card_in, saved_by, says }
+import ./gradebook { open_row, scores_in }
 
 with test_tabs
 
@@ -169,4 +172,100 @@ test "on a phone the pause fits and keeps the focus on Resume, and the keyboard 
   expect tab.is_focused("Finish early")
   tab.press("enter")
   expect score_in(tab) == "9 of 12" and tab.is_focused(css(".report"))
+}
+
+test "cards that were finished early are charted, pooled and carried in a file like any others" {
+  set_time_limit(3m)
+  first = open_tab("/", browser: "A")
+  for (questions, given) in [(24, 12), (36, 24)] {
+    var pupil = begin_lesson(first, questions)
+    pupil.give(given)
+    wait(2s)
+    pupil.study_until_asked()
+    first.click("Pause")
+    first.click("Finish early")
+    first.click("Back to the start")
+  }
+
+  first.click("Open the gradebook")
+  expect scores_in(first) == ["18 of 24", "9 of 12"] and first.count(css("#trend .point")) == 2
+  for row in 1..=2 {
+    open_row(first, row)
+    first.click("All 2 lessons")
+    expect score_in(first) == "27 of 36"
+    first.click("Back to the gradebook")
+  }
+
+  second = open_tab("/", browser: "B")
+  second.click("Open the gradebook")
+  choose(second, saved_by(first))
+  expect says(second, "Its cards: 2 new, 0 already here and 0 unreadable.")
+  second.click("Bring it in")
+  expect each_card_in(second) == each_card_in(first)
+}
+
+fn Pupil.pictured(self) -> Set<Text> {
+  Set.of(@slides.flat_map(shown => shown.map(sight => sight.words)))
+}
+
+test "a double click makes one card, and the next lesson is as long as was chosen, and all new" {
+  set_time_limit(3m)
+  tab = open_tab("/")
+  var pupil = begin_lesson(tab, 24)
+  pupil.give(12)
+  tab.click("Pause")
+  tab.double_click("Finish early")
+  expect score_in(tab) == "9 of 12" and not tab.is_visible("All 2 lessons")
+
+  // Without the list of families, it's the count alone that keeps specimens from returning.
+  tab.store(:local, "recent", none)
+  tab.click("Take another lesson")
+  expect tab.name_of(css(".pips")) == "0 of 24 questions answered"
+  var next = Pupil { tab }
+  next.sit(24, (_, _) => true)
+  expect not next.pictured().has_any(pupil.pictured())
+  expect listed_after_reload(tab) == ["24 of 24", "9 of 12"]
+}
+
+test "two tabs that finish early at the same moment keep a card each" {
+  set_time_limit(120s)
+  tabs = [open_tab("/"), open_tab("/")]
+  for at, tab in tabs {
+    var pupil = begin_lesson(tab, 24)
+    pupil.sit(12, (_, _) => at == 0)
+    tab.click("Pause")
+  }
+
+  for tab in tabs { tab.click("Finish early") }
+  for tab in tabs {
+    expect listed_after_reload(tab).sorted() == ["0 of 12", "12 of 12"]
+  }
+}
+
+test "a lesson that has run out of specimens can finish early, and nothing is counted afresh" {
+  set_time_limit(120s)
+  tab = open_tab("/")
+  var pupil = begin_lesson(tab, 36)
+  pupil.give(12)
+  spent = json.encode(all_but([]))
+  tab.store(:local, "seen", spent)
+  while not tab.is_visible("Not now") {
+    tab.press("left")
+    wait(3s)
+  }
+
+  tab.click("Not now")
+  tab.click("Finish early")
+  expect score_in(tab) == "9 of 12" and tab.stored(:local, "seen") == spent
+}
+
+test "a card that's finished early opens even if storage is full" {
+  set_time_limit(120s)
+  tab = open_tab("/")
+  tab.set_storage_full(true)
+  var pupil = begin_lesson(tab, 24)
+  pupil.give(12)
+  tab.click("Pause")
+  tab.click("Finish early")
+  expect score_in(tab) == "9 of 12"
 }

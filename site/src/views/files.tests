@@ -42,7 +42,7 @@ fn file_of(cards: List<Card>, seen: Seen? = all_but(families_of(:shell))) -> Tex
   json.encode(Backup { seen, recent: Recent { families: families_of(:beetle) }, cards })
 }
 
-fn says(tab: BrowserTab, words: Str) -> Bool { tab.has_text(css("dialog"), words) }
+pub fn says(tab: BrowserTab, words: Str) -> Bool { tab.has_text(css("dialog"), words) }
 
 fn news_in(tab: BrowserTab) -> Text { tab.texts(css(".news")).join("") }
 
@@ -50,7 +50,7 @@ fn all_stored(tab: BrowserTab) -> List<(Text, Text?)> {
   tab.stored_keys(:local).map(key => (key, tab.stored(:local, key)))
 }
 
-fn each_card_in(tab: BrowserTab) -> List<Text> {
+pub fn each_card_in(tab: BrowserTab) -> List<Text> {
   List.filled_by(scores_in(tab).size, row => {
     open_row(tab, row + 1)
     screen = tab.screen()
