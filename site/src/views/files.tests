@@ -108,6 +108,16 @@ test "of 60 cards the newest 50 are kept, and the dialog says so first" {
   expect days_in(tab.texts(css(".past small"))) == days[..6]
 }
 
+test "the dialog doesn't speak of losing cards, if all those that won't fit are the file's" {
+  set_time_limit(120s)
+  tab = gradebook_with(cards_on(List.filled_by(50, at => at + 4)))
+  before = tab.texts(css("td.finished"))
+  choose(tab, file_of(cards_on([1, 2, 3])))
+  expect says(tab, "the oldest 3 won't fit") and not says(tab, "lose")
+  tab.click("Bring it in")
+  expect tab.texts(css("td.finished")) == before
+}
+
 test "two cards with no lesson's shape are called unreadable, and the other two come in" {
   var cards = [1, 2, 3, 4].map(day => card_on(day, 10 + day, 24))
   cards[2].answers.pop()

@@ -13,6 +13,9 @@ pub fn forecast(contents: Contents, merge: Merge, is_damaged: Bool) -> Text {
     sentences.push(
       "The gradebook keeps {max_cards}, so the oldest {merge.left_out_count} won't fit."
     )
+  }
+
+  if merge.lost_count > 0 {
     sentences.push("You would lose {merge.lost_count} of the cards that you have here.")
   }
 
