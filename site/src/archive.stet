@@ -29,6 +29,11 @@ pub fn file(card: Card) { @saved_gradebook.change(book => book.add(card)) }
 
 pub fn remove_cards(unwanted: [Card]) { @saved_gradebook.change(book => book.remove(unwanted)) }
 
+pub fn count_cards_again() -> Int {
+  @saved_gradebook.read_again()
+  @cards.size
+}
+
 pub fn erase_cards() { @saved_gradebook.set(Gradebook {}) }
 
 pub fn remember(family: Family) { @saved_recent.change(met => met.add(family)) }

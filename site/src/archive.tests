@@ -87,6 +87,45 @@ test "cards are only erased once that's confirmed" {
   expect has_no_cards(tab)
 }
 
+fn gradebook_of(count: Int) -> Text {
+  card = card_of("yyyn")
+  json.encode(Gradebook {
+    cards: List.filled_by(count, day => Card { ..card, finished_at: card.finished_at - 24h * day }),
+  })
+}
+
+test "the question says how many cards will be erased, and not just the six that are shown" {
+  (saved, question) = each(
+    (gradebook_of(14), "Erase all 14 of your report cards?"),
+    (gradebook_of(50), "Erase all 50 of your report cards?"),
+    (gradebook_of(1), "Erase your 1 report card?"),
+    (
+      gradebook_of(1).replace("finished_at", "x"),
+      "Erase what couldn't be read of your report cards?",
+    ),
+  )
+
+  tab = open_tab("/")
+  tab.store(:local, "gradebook", saved)
+  tab.click("Erase them")
+  expect tab.is_visible(question)
+  tab.click("Erase")
+  expect has_no_cards(tab)
+}
+
+test "no more cards are erased than the question said, even if another tab has added one" {
+  tab = tab_with_two_cards()
+  tab.click("Erase them")
+  three = gradebook_of(3)
+  tab.store(:local, "gradebook", three, is_heard: each(true, false))
+  tab.click("Erase")
+  expect tab.is_visible("Erase all 3 of your report cards?")
+    and tab.has_text(css("dialog"), "Another tab")
+  expect tab.stored(:local, "gradebook") == three
+  tab.click("Erase")
+  expect has_no_cards(tab)
+}
+
 fn says_unreadable(tab: BrowserTab) -> Bool { tab.has_text(css("main"), "couldn't be read") }
 
 test "a card with a gap of 99 is left out, with a notice, and the others are kept" {

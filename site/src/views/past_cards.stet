@@ -42,9 +42,27 @@ pub view DamageNotice() {
   }
 }
 
+// With no cards to count, the button is only there if something is damaged.
+fn erase_question(count: Int) -> Text {
+  match count {
+    0 => "Erase what couldn't be read of your report cards?"
+    1 => "Erase your 1 report card?"
+    else => "Erase all {count} of your report cards?"
+  }
+}
+
 action ask_to_erase() {
   skip if running
 
-  question = "Erase all of your report cards?"
-  if await dialog.confirm(question, accept: "Erase", is_destructive: true) { archive.erase_cards() }
+  var detail = ""
+  loop {
+    count = archive.cards.size
+    question = erase_question(count)
+    if not await dialog.confirm(question, detail: detail, accept: "Erase", is_destructive: true) {
+      return
+    }
+
+    if archive.count_cards_again() <= count { return archive.erase_cards() }
+    detail = "Another tab has added to your cards."
+  }
 }
