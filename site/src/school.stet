@@ -72,6 +72,11 @@ fn start_slide() {
 }
 
 pub fn pick(side: Side) {
+  // Only the last answer makes a card, and only the first time that it's given.
+  claim if @card != old @card {
+    old @sitting is some(asked) and asked.awaits_answer() and asked.is_on_last_slide()
+  }
+
   edit current = @sitting else return
   if @is_paused or not current.awaits_answer() { return }
 
@@ -84,8 +89,15 @@ pub fn pick(side: Side) {
   }
 }
 
-// The lesson ends as its card is made, so it can't get another.
 pub fn finish_early() {
+  // The lesson ends as its card is made, so it can't get another.
+  claim @card == old @card or @sitting is none
+  claim if @card != old @card {
+    @card is some(made)
+      and old @sitting is some(ended)
+      and early_card_for(ended, made.finished_at) == made
+  }
+
   current = @sitting else return
   finished = early_card_for(current, Clock.now()) else return
   archive.file(finished)

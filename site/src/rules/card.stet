@@ -53,6 +53,13 @@ pub fn early_card_for(sitting: Sitting, now: Moment) -> Card? {
   Card { finished_at: now, answers: sitting.answers[..size].list() }
 }
 
+// Once the last answer has made a lesson's card, nothing can be picked, and it can't finish early.
+pub proof fn a_whole_lesson_gets_no_second_card(sitting: Sitting, now: Moment, later: Moment) {
+  require card_for(sitting, now) is not none
+  claim not sitting.awaits_answer() and sitting.is_on_last_slide()
+  claim early_card_for(sitting, later) is none
+}
+
 // A card takes up to 9 KB, and a browser gives a site about 5 MB.
 pub const max_cards = 50
 

@@ -197,7 +197,7 @@ pub proof fn thirds_are_alike(answers: [Answer], third: Third, band: Band) {
   whole_rounds_are_level(answers, answers.size * (Int(third) + 1) / 3, band)
 }
 
-proof fn whole_rounds_are_level(answers: [Answer], end: Int, band: Band) {
+pub proof fn whole_rounds_are_level(answers: [Answer], end: Int, band: Band) {
   require is_always_even(answers) and 0 <= end <= answers.size and end % 4 == 0
   claim 4 * count_in(answers[..end], band) == end
 

@@ -96,8 +96,10 @@ pub type Lesson { pub readonly slides: List<Slide>, pub readonly met_before: Lis
   }
   // At no point is one band of gaps more than one question ahead of another.
   claim every end in 0..=@slides.size { is_even(@slides[..end]) }
-  // Within a band, no feature is more than one question ahead of another.
-  claim every band: Band { takes_features_in_turn(@slides, band) }
+  // Nor, within a band, is one feature ever more than one question ahead of another.
+  claim every end in 0..=@slides.size {
+    every band: Band { takes_features_in_turn(@slides[..end], band) }
+  }
 
 // These are the rules in the specification's words, for any question and any other slide.
 pub proof fn keeps_the_rules(lesson: Lesson, question: Question, at: Int, other: Int) {
@@ -144,10 +146,12 @@ pub fn Lesson.substitute(edit self, family: Family, specimen: Specimen) {
   }
 
   // Nor has any feature.
-  prove every band: Band {
-    every feature: Feature {
-      @slides.count(slide => slide.asks_about(band, feature))
-        == (old @slides).count(slide => slide.asks_about(band, feature))
+  prove every end in 0..=@slides.size {
+    every band: Band {
+      every feature: Feature {
+        @slides[..end].count(slide => slide.asks_about(band, feature))
+          == (old @slides)[..end].count(slide => slide.asks_about(band, feature))
+      }
     }
   }
 }

@@ -46,6 +46,7 @@ pub fn weave(length: Length, seed: Int, recent: Recent) -> Lesson {
   }
 
   proof counts_add_up(lesson)
+  prove lesson.slides[..lesson.slides.size] == lesson.slides
   lesson
 }
 

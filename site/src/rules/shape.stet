@@ -1,8 +1,10 @@
 // What a card from elsewhere has to look like, to be taken for a lesson's.
+import ./card { Card, early_card_for }
+import ./findings { whole_rounds_are_level }
 import ./question { Band }
 import ./scheduler { Length }
 import ./seen { family_count }
-import ./sitting { Answer, Sitting, count_in, is_always_even }
+import ./sitting { Answer, Sitting, count_about, count_in, has_features_in_turn, is_always_even }
 import ./specimen { Feature }
 
 pub fn has_lesson_shape(answers: [Answer]) -> Bool {
@@ -85,6 +87,25 @@ spec fn has_own_slides(answers: [Answer]) -> Bool {
 // So that rule never turns away a card that was honestly earned.
 pub proof fn real_answers_have_own_slides(sitting: Sitting) {
   claim has_own_slides(sitting.answers)
+}
+
+// Whenever a lesson is finished early, its card is as balanced as a whole lesson's.
+pub proof fn early_cards_are_balanced(sitting: Sitting, card: Card) {
+  require early_card_for(sitting, card.finished_at) == card
+  claim is_always_even(card.answers)
+  claim has_features_level(card.answers)
+  claim has_own_slides(card.answers)
+
+  prove every band: Band { 4 * count_in(card.answers, band) == card.answers.size } by {
+    whole_rounds_are_level(sitting.answers, card.answers.size, band)
+  }
+
+  prove every band: Band {
+    count_in(card.answers, band)
+      == count_about(card.answers, band, :outline)
+        + count_about(card.answers, band, :color)
+        + count_about(card.answers, band, :markings)
+  }
 }
 
 fn follows_slides(answers: [Answer]) -> Bool {

@@ -36,6 +36,25 @@ pub spec fn is_always_even(answers: [Answer]) -> Bool {
   }
 }
 
+pub spec fn count_about(answers: [Answer], band: Band, feature: Feature) -> Int {
+  answers.count(answer => {
+    answer.question.feature == feature and band.shortest <= answer.question.gap <= band.longest
+  })
+}
+
+// Nor, within a band, did any feature have two more than another.
+pub spec fn has_features_in_turn(answers: [Answer]) -> Bool {
+  every end in 0..=answers.size {
+    every band: Band {
+      every feature: Feature {
+        every other: Feature {
+          count_about(answers[..end], band, feature) <= count_about(answers[..end], band, other) + 1
+        }
+      }
+    }
+  }
+}
+
 // The number of slides that the player is done with.
 spec fn done_with(position: Size, answers: [Answer]) -> Int {
   if answers.last()?.position == position { position + 1 } else { position }
@@ -69,6 +88,16 @@ pub type Sitting {
       == @lesson.slides[..done_with(@position, @answers)].count(slide => slide.asks_in(band))
   }
   claim is_always_even(@answers)
+  // The same goes for the features.
+  claim every band: Band {
+    every feature: Feature {
+      count_about(@answers, band, feature)
+        == @lesson.slides[..done_with(@position, @answers)].count(
+          slide => slide.asks_about(band, feature)
+        )
+    }
+  }
+  claim has_features_in_turn(@answers)
 
 pub fn Sitting.new(take lesson: Lesson) -> Sitting {
   require not lesson.slides.is_empty()
