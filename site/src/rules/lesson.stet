@@ -96,7 +96,9 @@ pub type Lesson { pub readonly slides: List<Slide>, pub readonly met_before: Lis
   }
   // At no point is one band of gaps more than one question ahead of another.
   claim every end in 0..=@slides.size { is_even(@slides[..end]) }
-  // Nor, within a band, is one feature ever more than one question ahead of another.
+  // Within a band, no feature is more than one question ahead of another.
+  claim every band: Band { takes_features_in_turn(@slides, band) }
+  // That's so at every earlier point too, where the lesson may be finished early.
   claim every end in 0..=@slides.size {
     every band: Band { takes_features_in_turn(@slides[..end], band) }
   }

@@ -46,7 +46,6 @@ pub fn weave(length: Length, seed: Int, recent: Recent) -> Lesson {
   }
 
   proof counts_add_up(lesson)
-  prove lesson.slides[..lesson.slides.size] == lesson.slides
   lesson
 }
 
