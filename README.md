@@ -2,14 +2,14 @@
 
 An owl shows you invented shells, beetles and seedpods, for three seconds each. At any moment a pair may appear, and you pick the one that you saw over its close cousin. Your report card plots your accuracy against the number of slides in between, says whether outline, color or markings faded first, and checks whether you just got tired.
 
-Choose 12, 24 or 36 questions, and begin. Answer with a click, or with ← and →. P pauses. Your newest 50 report cards stay in your browser, in a gradebook where you can follow your progress, pool them into one curve, or save them to a file.
+Choose 12, 24 or 36 questions, and begin. Answer with a click, or with ← and →. P pauses, and from there you can finish early. Your newest 50 report cards stay in your browser, in a gradebook where you can follow your progress, pool them into one curve, or save them to a file.
 
     stet run --watch    # serves the page on port 8080
     stet prove          # proves the rules
     stet test           # runs the tests
     stet release        # writes the site to site/dist
 
-The page is written in Stet, whose pages are experimental. It has only been tried in Chromium. Running it needs Node 22.15 or later, and five of the tests need Chromium.
+The page is written in Stet, whose pages are experimental. It has only been tried in Chromium. Running it needs Node 22.15 or later, and seven of the tests need Chromium.
 
 ## Finishing early
 
@@ -21,6 +21,7 @@ The page is written in Stet, whose pages are experimental. It has only been trie
 - A question that's open is neither right nor missed, and isn't on the card.
 - The card is an ordinary one, dated when you finish. A lesson never gets two.
 - All that the lesson showed stays in the count of specimens, whether or not it's on the card.
+- On a card of 12 that was finished early, the longest gaps come some two slides later than the shortest, on average, and on one of 24 about one slide. A whole lesson makes up for that in its last four questions.
 
 ## The gradebook
 
@@ -75,13 +76,21 @@ These are proved for every lesson. Most are claims on the types in `rules/lesson
 
 These are proved for the report card.
 
-- A card is made at the last answer and no sooner, and has every answer. Its first, middle and last thirds have the same mix of bands.
+- A whole lesson's card is made at the last answer and no sooner, and has every answer. Any card's first, middle and last thirds have the same mix of bands.
 - The curve has one point for each band that was asked about, in order. A point's score counts just the answers whose gaps are in its band, and a ring's just those with its exact gap.
 - A percentage is within one point of its score, and is 100 only if nothing was missed.
 - A feature has faded at the first band where its score is under 75%, and stays under as each longer band is counted in. So one that you never missed hasn't faded, and one that's under 75% in all, or in the longest band, has.
 - A fade is clear if the 95% Wilson interval of the feature's answers, in that band and all longer ones together, lies wholly under 75%. It's proved that just those answers are used, and that a clear fade takes at least two misses and a score under 75%. The interval's arithmetic is only tested.
 - The features that are picked out as first are just those that faded earliest, and clearly. If none of the earliest is clear, none is picked out.
 - "All N lessons" adds the open card only if it isn't among the saved ones, and leaves out none of the others. Adding to the 50 cards keeps the new one, and drops only the oldest of the rest. Adding to the 180 families drops only the oldest.
+
+These are proved for finishing early.
+
+- There's an early card to be had just from the 12th answer until the last is given.
+- **It changes no answer, and makes none up.** The card has your first answers, as you gave them and in order, and never an open question. It leaves off fewer than 12.
+- **It has as many answers as were worked out for the pause.** That the pause shows that figure is only tested.
+- It's as balanced as a whole lesson's card, in its bands and its features.
+- **A lesson makes no second card.** Finishing early ends the lesson as it makes the card. Otherwise only the last answer makes one, and after that nothing can be picked, and there's no early card. That a card is saved just once is only tested.
 
 These are proved for the gradebook and its files.
 
@@ -90,7 +99,7 @@ These are proved for the gradebook and its files.
 - **A merge never counts a lesson twice or alters a card.** It keeps at most 50, and only leaves one out for 50 that are at least as new. Its figures for new, already here and left out are exact. It's only applied to the cards that it was worked out from, and then costs you just as many as it said. That the dialog shows those figures is only tested.
 - A file's card is only accepted if it has a lesson's shape, and the check for that passes just the cards that are described above. Decoding the file, and counting its unreadable cards, are only tested.
 - **A merged count has just the specimens of the two counts,** and lessons avoid all of a count, as above. Filling the list drops and moves none of its own families, and only leaves out one of the file's if it's full.
-- Only a pick can ask the archive to add a lesson's card. It's only asked to erase cards, remove them or bring in a file after a yes in a dialog. What the archive then writes is only tested. This relies on Stet's experimental model of pages.
+- Only a pick, or finishing early, can ask the archive to add a lesson's card. It's only asked to erase cards, remove them or bring in a file after a yes in a dialog. What the archive then writes is only tested. This relies on Stet's experimental model of pages.
 
 The proofs stop at the values that the views are given. None says what's drawn or when, or that the page passes the right count and list of families to the lesson, or the right card or file to the archive.
 
@@ -98,7 +107,7 @@ The proofs stop at the values that the views are given. None says what's drawn o
 
 - That the scheduler finishes, and how long the collection lasts.
 - These are tested on about 4,800 questions for each length, for a newcomer, with families met before, and through the whole collection:
-  - The bands' questions come within one slide of each other, on average.
+  - The bands' questions come within one slide of each other, on average. Over a longer lesson's first 12 questions that's three slides, and over its first 24 it's one and a half.
   - No slide or lull is a safe bet for a question. After the first four questions, a lull of up to five slides leaves the chance of one between 30% and 50%.
   - The answer is as often on either side. None of seven clues, such as the last answers' sides or the look of the left specimen, gets a guesser to 55%.
 - That each picture is its specimen's drawing, and that cousins are drawn and described differently in the feature that they should be. The tests compare paths and paints, and read the style sheet, but see no pixels.
@@ -107,9 +116,9 @@ The proofs stop at the values that the views are given. None says what's drawn o
 - That the page warns you just when leaving would lose answers, and that the keyboard can bring up whatever a chart's tooltips say.
 - Where a point stands within its band, the intervals, the check for tiredness and the card's sentences. The 95% interval is compared with the textbook's for every score that a pool can have. The card says "may have" of a fade that isn't clear, and says that the curve fell or rose only if its first and last 80% bars are apart.
 - That a damaged card costs no other, even if what's saved, or a file, is no longer JSON.
-- That every real lesson's card passes the check for shape, and reads the same in another browser. That a file's count reaches the next lesson, which the regular tries with 20 lessons in one browser and 10 in another.
+- That every real lesson's card, whole or finished early, passes the check for shape, and reads the same in another browser. That a file's count reaches the next lesson, which the regular tries with 20 lessons in one browser and 10 in another.
 - The trend's chart and sentence, and what happens when storage is full or another tab changes the cards during a dialog.
-- That the gradebook fits a 390 px phone, and that a question there takes at most 150 px. That's with Liberation Serif, where the wordiest takes 130 px, so another font has room for one more line.
+- That the pause and the gradebook fit a 390 px phone, and that a question there takes at most 150 px. That's with Liberation Serif, where the wordiest takes 130 px, so another font has room for one more line.
 - All else that the page draws, and its timing, keys, pauses and saving. A simulated pupil (`pupil.tests`) sits whole lessons knowing only the drawings and words that were on the screen, and counts each gap for itself. The report card is compared with its notes.
 
 What's read back from the browser is checked at run time, but only for its form, such as gaps from 0 to 29 and at most 180 families. A card is checked for a lesson's shape as it comes from a file, but not once it's saved. One that can't be read is left out, and the first screen and the gradebook say so until the cards are next saved, which drops it.
@@ -119,7 +128,7 @@ What's read back from the browser is checked at run time, but only for its form,
 - Other questions count as slides in a gap. A question has no time limit, and is followed by two seconds of feedback. Some specimens are never tested.
 - The line for fading is 75%, which is halfway between knowing and guessing. Ties are all named, unless only some of them are clear.
 - A clear fade can still be chance. A simulated player who gets 85% at every gap has a feature named outright on about 7% of 24-question cards, and on under 1% of pools of five. One who gets 90%, but tires and guesses through the last third, has one named on about 10% and 7%.
-- The fourth question from the end always has a gap of 14 or more, to make up for the first such question having to come late.
+- The fourth question from the end of a whole lesson always has a gap of 14 or more, to make up for the first such question having to come late.
 - A pause hides the slide and stops its clock, and hiding the tab pauses. A lesson that's left or reloaded before its last answer gets no card, even if it could have finished early. Once you've given an answer, the browser asks before the page goes.
 - This is a game, and not a calibrated test. One lesson has few questions, and nobody has measured whether the three kinds of cousin are equally hard to tell apart.
 
