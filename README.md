@@ -76,7 +76,7 @@ These are proved for every lesson. Most are claims on the types in `rules/lesson
 
 These are proved for the report card.
 
-- A whole lesson's card is made at the last answer and no sooner, and has every answer. Any card's first, middle and last thirds have the same mix of bands.
+- A whole lesson's card is made at the last answer and no sooner, and has every answer. Its first, middle and last thirds have the same mix of bands, and so do an early card's.
 - The curve has one point for each band that was asked about, in order. A point's score counts just the answers whose gaps are in its band, and a ring's just those with its exact gap.
 - A percentage is within one point of its score, and is 100 only if nothing was missed.
 - A feature has faded at the first band where its score is under 75%, and stays under as each longer band is counted in. So one that you never missed hasn't faded, and one that's under 75% in all, or in the longest band, has.

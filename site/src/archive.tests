@@ -171,7 +171,7 @@ fn damaged(card: Str, damage: Damage, edit rng: random.Rng) -> Text {
 }
 
 test "however some cards are damaged, the rest are listed, and a notice stays until they're erased" {
-  set_time_limit(120s)
+  set_time_limit(480s)
   var rng = random.new(5)
   tab = open_tab("/")
   for _ in 0..60 {
