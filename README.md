@@ -64,11 +64,14 @@ These limits remain.
 
 ## The rules, and what's proved
 
+The proofs cover what the page works out, and not what it draws or saves. **None says that a card or a count reaches the browser's storage, or that a tab knows what another has saved.** Nor does any say that the page hands each rule the right count, list of families, card or file. Those are only tested, and REVIEWS.md has cases where they go wrong.
+
 These are proved for every lesson. Most are claims on the types in `rules/lesson.stet` and `rules/sitting.stet`.
 
 - **Each specimen is tested at most once** in the lesson.
-- **Its cousin has never been shown.** It's on no other slide of the lesson, and isn't from a family that's on the first screen, or that was on the list of those that you've met lately, either when the lesson began or when its specimen came up. It differs in exactly one of outline, color and markings.
-- **Neither of a pair is from an earlier lesson.** Neither is in the count when their specimen comes up. The search for a new specimen only gives up if none would do, and an empty count never stops a lesson from beginning. Counting a specimen adds just that one, and forgets none. The archive is only asked to count afresh after a yes in the dialog that says so.
+- **Its cousin has never been shown.** What's proved is that it's on no other slide of the lesson. Its family isn't on the first screen, and wasn't on the list of those that you've met lately when the lesson began, or when its specimen came up. It differs in exactly one of outline, color and markings.
+- **Neither of a pair is from an earlier lesson.** What's proved is that neither is in the count when their specimen comes up, and that counting a specimen adds just that one, and forgets none. That the count has all that you've seen is only tested, and has the limits above.
+- **The count only starts afresh if you agree,** in the dialog that says so. A lesson that's under way only runs out of specimens if none would do, and an empty count never stops one from beginning.
 - **The recorded gap is the exact number of slides between study and test.** Slides are passed one at a time, and no question is skipped or answered twice.
 - **Long and short gaps are spread across the lesson.** Gaps fall in four bands: 0–1, 2–5, 6–13 and 14–29. At no point has one band had more than one question more than another, and they end level. Each band asks about each feature equally often.
 - **An open question keeps its answer.** Until you pick, what the slide is given and what the teacher says would be the same if the other specimen were the right one.
@@ -77,12 +80,13 @@ These are proved for every lesson. Most are claims on the types in `rules/lesson
 These are proved for the report card.
 
 - A whole lesson's card is made at the last answer and no sooner, and has every answer. Its first, middle and last thirds have the same mix of bands, and so do an early card's.
-- The curve has one point for each band that was asked about, in order. A point's score counts just the answers whose gaps are in its band, and a ring's just those with its exact gap.
+- The curve has a red dot for each band that was asked about, in order, and a small ring for each exact gap. Each one's score counts just the answers at those gaps.
 - A percentage is within one point of its score, and is 100 only if nothing was missed.
 - A feature has faded at the first band where its score is under 75%, and stays under as each longer band is counted in. So one that you never missed hasn't faded, and one that's under 75% in all, or in the longest band, has.
 - A fade is clear if the 95% Wilson interval of the feature's answers, in that band and all longer ones together, lies wholly under 75%. It's proved that just those answers are used, and that a clear fade takes at least two misses and a score under 75%. The interval's arithmetic is only tested.
-- The features that are picked out as first are just those that faded earliest, and clearly. If none of the earliest is clear, none is picked out.
-- "All N lessons" adds the open card only if it isn't among the saved ones, and leaves out none of the others. Adding to the 50 cards keeps the new one, and drops only the oldest of the rest. Adding to the 180 families drops only the oldest.
+- A feature is picked out as the first to fade just when its fade is clear, and no other feature faded earlier.
+- "All N lessons" has the open card once, and all the others in the gradebook.
+- A new card pushes only the oldest of the others out of a full gradebook. A new family pushes only the oldest off the list of 180.
 
 These are proved for finishing early.
 
@@ -96,12 +100,10 @@ These are proved for the gradebook and its files.
 
 - The list has each card once, newest first. The trend's halves are the same size, and leave out only the middle card.
 - **A pool has exactly the answers of the cards that it's given.** That those are the ticked ones is only tested. Removing takes out just the cards that it's given.
-- **A merge never counts a lesson twice or alters a card.** It keeps at most 50, and only leaves one out for 50 that are at least as new. Its figures for new, already here and left out are exact. It's only applied to the cards that it was worked out from, and then costs you just as many as it said. That the dialog shows those figures is only tested.
+- **A merge never counts a lesson twice or alters a card.** It keeps at most 50, and only leaves one out for 50 that are at least as new. Its figures for new, already here and left out are exact. It only goes ahead if your cards are still those that it was worked out from, and then costs you just as many as was worked out. That the dialog shows those figures is only tested.
 - A file's card is only accepted if it has a lesson's shape, and the check for that passes just the cards that are described above. Decoding the file, and counting its unreadable cards, are only tested.
-- **A merged count has just the specimens of the two counts,** and lessons avoid all of a count, as above. Filling the list drops and moves none of its own families, and only leaves out one of the file's if it's full.
-- Only a pick, or finishing early, can ask the archive to add a lesson's card. It's only asked to erase cards, remove them or bring in a file after a yes in a dialog. What the archive then writes is only tested. This relies on Stet's experimental model of pages.
-
-The proofs stop at the values that the views are given. None says what's drawn or when, or that the page passes the right count and list of families to the lesson, or the right card or file to the archive.
+- **A merged count has just the specimens of the two counts,** and lessons avoid all of a count, as above. Your list of families keeps all of its own, in order, and takes the file's until it's full.
+- Only an answer, or finishing early, adds a lesson's card. Erasing, removing and bringing in a file each take a yes in a dialog. Both proofs rely on Stet's experimental model of pages. The number of cards in the question for "Erase them" is only tested.
 
 ## What's only tested
 
