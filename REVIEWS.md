@@ -43,3 +43,44 @@ I tried each of these. Most are gaps that README.md names.
 - **A file that's cut between two cards looks whole.** One of three cards came in, as "1 new, 0 already here and 0 unreadable".
 - **Two files joined into one bring both sets of cards, but only the second's count.** The dialog doesn't say that specimens may return.
 - **A file whose count is spent uses up the collection here.** The next lesson could only begin by counting afresh, which forgets this browser's own count too.
+
+## 2027-01-09, at 74c4df5
+
+This is a second look, at what the review above didn't try. The code is the same, so its three bugs stand. I drove the built page in Chromium.
+
+- **Drawings.** I compared the pixels of all 6,480 pairs of cousins, at 150 px, and looked at the closest for each form and feature. All can be told apart.
+- **The real clock.** A lesson of 36 took five and a half minutes. A specimen stayed for 3.0 to 3.1 seconds, or up to 3.5 on a processor six times slower. There, no screen of a full gradebook took over 1.5 seconds.
+- **Tables and files.** Sorting and paging "Every question", ticking by Shift or all at once while another tab adds or erases cards, the same file twice, and bringing back removed cards.
+- **The browser.** Going away and Back partway through a lesson, a frozen tab, cleared storage, a clock that jumps a day, seven locales and time zones, keys after clicks, high contrast, zoom and large text.
+- **Getting rid of damage,** with plenty of room and one tab. Both bugs are here. They're small, and lose nothing.
+
+### Bugs
+
+To damage a card, I changed its first `"gap"` to 99 under the key `gradebook` of localStorage, and reloaded.
+
+**1. "Erase them" erases nothing if no card can be read, though it seems to.**
+
+- Input: Finish one lesson, and damage its card. Choose "Erase them", agree to "Erase what couldn't be read of your report cards?", and reload.
+- Right: The damaged card is gone, and so is the notice about it. That's all that the question offers.
+- Seen: The notice goes, but the saved text is unchanged. After the reload "Something that was saved couldn't be read" is back, however often it's erased. The same happens if the text is empty, is junk, or is cut short within its first card. Finishing another lesson does end it.
+
+**2. A file with no new cards doesn't drop a damaged one, though its dialog says that it will.**
+
+- Input: Save six cards, and damage one. Bring in a file of the other five, agree, and reload.
+- Right: The damaged card and its notice are gone. The dialog said "What couldn't be read of your own cards will be dropped."
+- Seen: The page says "The file has been brought in", and the notice goes. The saved text is unchanged, and after the reload the notice is back. With one new card in the file, it works.
+
+### For the owner to decide
+
+The first four come from simulated players, with 1,000 cards or pools for each figure, using the page's own scheduler and sentences. All four follow README.md's rules. Scores are for the four bands, shortest first.
+
+- **One feature is often named as the first to fade when all three fade alike, and pooling doesn't cure it.** For a player who gets 90%, 80%, 70% and 60% on every feature, just one was named outright on 31% of cards of 24, 32% of pools of five, and 49% of pools of 20. The card checks that a fade is clear, but not that it came before the others.
+- **"Started out weak, even at gaps of 0–1" can rest on one slip there.** It was said outright on 16% of cards of 36, for a player who gets 90% on color at those gaps, and 50% only at longer ones.
+- **A report can say both that accuracy "fell" and that "Nothing faded".** That was so on 20% of pools of five, and 58% of pools of 20, for a player who gets 100%, 95%, 88% and 80%.
+- **The first long gap favors the opening slides.** In half of all lessons it asks about slide 1 or 2, which people tend to remember best. That's one of only three long gaps on a card of 12.
+- **"Erase them" can leave a copy.** With one of six cards damaged, it emptied the list, but all six stayed in localStorage under `gradebook.replaced`. Nothing on the page removes that.
+- **With 50 cards, "Erase them" doesn't ask again** when another tab finishes a lesson meanwhile, since there are still 50. The new card is erased too.
+- **A card can be lost in the two ways that README.md gives for the count.** One was gone after I killed the browser 3 seconds after the last answer, though not after 15. Two tabs that finished early at the same instant kept one card between them, 8 times out of 8. At 20 ms apart they kept both.
+- **"A coin might have done as well" ignores the number of answers.** It's said of a pool with 1,026 of 1,800, which a coin would all but never get.
+- **A specimen's description isn't announced to a screen reader.** The live text has only "Observe this beetle" and the teacher's aside, and 8 of 61 study slides didn't change it. I read the markup, and used no screen reader.
+- **Large text crowds a 390 px phone.** At 150%, "Pause" runs off the edge. At 200% it's nearly all off, and the pair covers part of what the teacher says.
