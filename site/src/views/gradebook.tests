@@ -198,3 +198,50 @@ test "a full gradebook fits a phone, and so do its pool and its cards" {
   open_row(tab, 50)
   expect not tab.overflows_horizontally(css("html"))
 }
+
+// Five cards of 24, whose only misses are at gaps of 14–29, where each feature has ten questions.
+fn cards_missing(outline: Int, color: Int, markings: Int) -> List<Card> {
+  var cards = cards_with(List.filled(5, (24, 24))), misses = [outline, color, markings]
+  for edit card in cards {
+    for edit answer in card.answers {
+      edit left = misses[Int(answer.question.feature)]
+      if answer.question.gap < 14 or left == 0 { continue }
+      answer.picked = if answer.picked == :left { :right } else { :left }
+      left -= 1
+    }
+  }
+
+  cards
+}
+
+test "a pool doesn't say that nothing faded, below a curve that fell" {
+  (cards, score, ending, fading) = each(
+    (
+      cards_missing(2, 2, 2),
+      "114 of 120",
+      "fell to 80% with 14–29.",
+      "Your accuracy fell, but outline, color and markings each still scored 75% or more at gaps of 14–29.",
+    ),
+    (
+      cards_missing(0, 1, 0),
+      "119 of 120",
+      "97% with 14–29. Chance could explain the difference.",
+      "Nothing faded. Outline, color and markings all held.",
+    ),
+    (
+      cards_missing(2, 3, 2),
+      "113 of 120",
+      "fell to 77% with 14–29.",
+      "Too early to tell. Color may have faded first, at gaps of 14–29.",
+    ),
+  )
+
+  tab = gradebook_with(cards)
+  tick(tab, [1, 2, 3, 4, 5])
+  tab.click("Pool these")
+  expect tab.texts(css(".score strong")) == [score]
+  expect tab.texts(css("#forgetting .finding"))
+    == ["Your accuracy was 100% with 0–1 slides in between, and {ending}"]
+  expect tab.texts(css("#fading .finding")) == [fading]
+  expect tab.count(css(".feature")) == 3 and tab.count(css(".feature.first")) == 0
+}
