@@ -131,3 +131,29 @@ test "the curve is said to fall or rise just when its first and last bars are ap
   expect summary.contains("rose to") == (near.1 < far.0)
   expect summary.contains("Chance could") == (near != far and far.1 >= near.0 and near.1 >= far.0)
 }
+
+test "the sentence on fading agrees with the curve's, and with each feature's score" (seed: u32) {
+  // This player seldom drops under 75%, so the curve often falls though no feature fades.
+  var rng = random.new(seed), answers = List<Answer>()
+  per_dot = one_of([1, 2, 3, 4, 10, 40], edit rng)
+  for band in Band.all {
+    usual = one_of([0, per_dot / 8, per_dot / 4], edit rng)
+    for feature in Feature.all {
+      misses = usual + (if rng.chance(0.05) { 1 } else { 0 })
+      marks = "n".repeat(misses) + "y".repeat(per_dot - misses)
+      answers += marked(feature, List.filled(per_dot, band.shortest), marks)
+    }
+  }
+
+  summary = fading_summary(answers)
+  has_fallen = curve_summary(answers).contains("fell to")
+  have_all_held = Feature.all.all(feature => fate_of(answers, feature) == "Held to the end")
+  expect summary.contains("Nothing faded") == (have_all_held and not has_fallen)
+  expect summary.contains("Your accuracy fell") == (have_all_held and has_fallen)
+  if not summary.contains("each still scored 75% or more at gaps of 14–29") { return }
+
+  for feature in Feature.all {
+    far = answers.filter(answer => answer.question.feature == feature and answer.question.gap >= 14)
+    expect 4 * far.count(answer => answer.picked == answer.question.side) >= 3 * far.size
+  }
+}
