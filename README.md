@@ -116,7 +116,7 @@ These are proved for the gradebook and its files.
 - That nothing else on the screen gives away an open question's answer.
 - That each specimen that's pictured, on a slide or on an old card, is counted and has its family put on the list, and that a lesson is given both as they grow, even in another tab. A simulated regular (`regular.tests`) takes 20 lessons, and never forgets a picture.
 - That the page warns you just when leaving would lose answers, and that the keyboard can bring up whatever a chart's tooltips say.
-- Where a point stands within its band, the intervals, the check for tiredness and the card's sentences. The 95% interval is compared with the textbook's for every score that a pool can have. The card says "may have" of a fade that isn't clear, and says that the curve fell or rose only if its first and last 80% bars are apart.
+- Where a point stands within its band, the intervals, the check for tiredness and the card's sentences. The 95% interval is compared with the textbook's for every score that a pool can have. The card says "may have" of a fade that isn't clear, and says that the curve fell or rose only if its first and last 80% bars are apart. If the curve fell but no feature faded, it says that each still scored 75% or more at gaps of 14–29, in place of "Nothing faded".
 - That a damaged card costs no other, even if what's saved, or a file, is no longer JSON.
 - That every real lesson's card, whole or finished early, passes the check for shape, and reads the same in another browser. That a file's count reaches the next lesson, which the regular tries with 20 lessons in one browser and 10 in another.
 - The trend's chart and sentence, and what happens when storage is full or another tab changes the cards during a dialog.

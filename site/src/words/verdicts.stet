@@ -1,7 +1,7 @@
 // The sentences of a report card, and of the gradebook.
 import ../rules/card { Card, halves_of, pooled }
 import ../rules/findings {
-  clearly_first, curve, fades_in, first_to_fade, has_clearly_faded, third_of,
+  Reading, clearly_first, curve, fades_in, first_to_fade, has_clearly_faded, third_of,
 }
 import ../rules/question { Band }
 import ../rules/sitting { Answer }
@@ -21,10 +21,13 @@ pub table comment(percent: Int) -> Str {
   else    => "A coin might have done as well. Try naming what you see."
 }
 
-pub fn curve_summary(answers: [Answer]) -> Text {
+fn ends_of_curve(answers: [Answer]) -> (Reading, Reading)? {
   points = curve(answers)
-  first = points.first() else return ""
-  last = points[points.size - 1]
+  (try points.first(), try points.last())
+}
+
+pub fn curve_summary(answers: [Answer]) -> Text {
+  (first, last) = ends_of_curve(answers) else return ""
   comparison(
     first.score,
     "with {range_of(first.band)} slides in between",
@@ -44,20 +47,33 @@ pub fn trend_summary(cards: [Card]) -> Text {
   )
 }
 
+fn has_fallen(first: Tally, last: Tally) -> Bool {
+  last.percent() != first.percent() and last.is_likely_below(first)
+}
+
 fn comparison(first: Tally, first_when: Str, last: Tally, last_when: Str) -> Text {
   opening = "Your accuracy was {first.percent()}% {first_when}, and"
   ending = "{last.percent()}% {last_when}."
+  if has_fallen(first, last) { return "{opening} fell to {ending}" }
   if last.percent() == first.percent() { return "{opening} was also {ending}" }
-  if last.is_likely_below(first) { return "{opening} fell to {ending}" }
   if first.is_likely_below(last) { return "{opening} rose to {ending}" }
   "{opening} {ending} Chance could explain the difference."
 }
 
 pub fn fading_summary(answers: [Answer]) -> Text {
-  first = first_to_fade(answers) else return "Nothing faded. Outline, color and markings all held."
+  first = first_to_fade(answers) else return all_held(answers)
   clear = clearly_first(answers)
   if not clear.is_empty() { return "{listed(clear)} {what_happened(clear, first.band)}." }
   "Too early to tell. {listed(first.features)} may have {what_happened(first.features, first.band)}."
+}
+
+// The curve can fall a long way before any feature is under 75%.
+fn all_held(answers: [Answer]) -> Text {
+  if ends_of_curve(answers) is some((first, last)) and has_fallen(first.score, last.score) {
+    return "Your accuracy fell, but outline, color and markings each still scored 75% or more at gaps of {range_of(last.band)}."
+  }
+
+  "Nothing faded. Outline, color and markings all held."
 }
 
 fn what_happened(features: [Feature], band: Band) -> Text {
