@@ -153,6 +153,23 @@ test "a card with a gap of 99 is left out, with a notice, and the others are kep
   expect not says_unreadable(tab)
 }
 
+test "a gradebook with no readable card is erased for good" {
+  whole = gradebook_of(1)
+  tab = open_tab("/")
+  tab.store(
+    :local,
+    "gradebook",
+    each(whole.replace(`"gap":20`, `"gap":99`), "", "junk", whole[..200]),
+  )
+  tab.reload()
+  expect says_unreadable(tab)
+  tab.click("Erase them")
+  expect tab.is_visible("Erase what couldn't be read of your report cards?")
+  tab.click("Erase")
+  tab.reload()
+  expect not says_unreadable(tab) and has_no_cards(tab)
+}
+
 type Damage = intact | wrong_value | missing_field | not_a_card | overwritten | cut_short
 
 fn damaged(card: Str, damage: Damage, edit rng: random.Rng) -> Text {
