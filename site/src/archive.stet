@@ -1,4 +1,5 @@
 // What's kept in the browser between visits.
+import json
 import storage
 import ./rules/backup { Backup }
 import ./rules/card { Card, Gradebook, newest_first, read_gradebook }
@@ -34,7 +35,12 @@ pub fn count_cards_again() -> Int {
   @cards.size
 }
 
-pub fn erase_cards() { @saved_gradebook.set(Gradebook {}) }
+// A slot that saves over a damaged card leaves a copy of them all under the second key.
+pub fn erase_cards() {
+  @saved_gradebook.set(Gradebook {})
+  for key in ["gradebook", "gradebook.replaced"] { _ = Storage.set(:local, key, none) }
+  @saved_gradebook.read_again()
+}
 
 pub fn remember(family: Family) { @saved_recent.change(met => met.add(family)) }
 
@@ -75,7 +81,10 @@ pub fn bring_in(offered: Backup, merge: Merge) -> Outcome {
 fn save_merged(merge: Merge) -> Bool {
   before = @gradebook
   if not @saved_gradebook.change(book => merge.apply(edit book)) { return false }
-  if not @saved_gradebook.has_failed { return true }
+  if not @saved_gradebook.has_failed {
+    // A slot doesn't write a value that's encoded like the last, as one that only lost damage is.
+    return not before.is_damaged or Storage.set(:local, "gradebook", json.encode(@gradebook))
+  }
 
   // A slot holds on to a change that it couldn't save, and would slip it in with the next card.
   @saved_gradebook.change(book => book = before)
