@@ -1,0 +1,109 @@
+// Report cards that full storage couldn't take, in a browser with two tabs.
+import test_tabs { BrowserTab, css, open_tab, wait }
+import ./archive { begin_short_lesson }
+import ./rules/samples { card_on }
+import ./views/gradebook { store_cards }
+
+with test_tabs
+
+// Unless a helper says otherwise, it begins and ends on the first screen.
+
+// Ends on the lesson's report, and returns the date that it's listed by.
+fn finish_lesson(tab: BrowserTab) -> Text {
+  _ = begin_short_lesson(tab)
+  while tab.count(css(".stage")) == 1 {
+    tab.press("left")
+    wait(10s)
+  }
+
+  tab.texts(css(".source"))[0]
+}
+
+pub fn dismiss_notices(tab: BrowserTab) {
+  while tab.count("Dismiss") > 0 { tab.click("Dismiss") }
+}
+
+fn is_reported_unsaved(tab: BrowserTab) -> Bool {
+  tab.has_text(css(".report"), "This card couldn't be saved")
+}
+
+fn take_lesson(tab: BrowserTab) -> Text {
+  date = finish_lesson(tab)
+  dismiss_notices(tab)
+  tab.click("Back to the start")
+  date
+}
+
+fn listed(tab: BrowserTab) -> List<Text> {
+  tab.click("Open the gradebook")
+  dates = tab.texts(css("td.finished"))
+  tab.click("Back to the start")
+  dates
+}
+
+fn listed_after_reload(tab: BrowserTab) -> List<Text> {
+  tab.reload()
+  listed(tab)
+}
+
+// Ends in the gradebook. Rows are counted from 0.
+fn remove_row(tab: BrowserTab, row: Int) {
+  tab.click("Open the gradebook")
+  tab.click(css("tbody tr:nth-child({row + 1}) input"))
+  tab.click("Remove these")
+  tab.click("Remove")
+}
+
+fn tab_with_three_cards() -> BrowserTab {
+  tab = open_tab("/")
+  store_cards(tab, [3, 2, 1].map(day => card_on(day, day, 12)))
+  tab
+}
+
+// There's room again by the time that this returns.
+fn tab_with_a_fourth_card_unsaved() -> BrowserTab {
+  tab = tab_with_three_cards()
+  tab.set_storage_full(true)
+  _ = finish_lesson(tab)
+  expect tab.has_text(css("body"), "Your changes couldn't be saved on this device.")
+  dismiss_notices(tab)
+  tab.click("Back to the start")
+  tab.set_storage_full(false)
+  tab
+}
+
+test "once there's room, the next card saves the unsaved one, beside another tab's" {
+  set_time_limit(120s)
+  first = tab_with_a_fourth_card_unsaved()
+  second = open_tab("/")
+  _ = take_lesson(second)
+  _ = take_lesson(first)
+  _ = finish_lesson(first)
+  expect first.is_visible("All 7 lessons") and not is_reported_unsaved(first)
+  dates = listed_after_reload(first)
+  expect dates.size == 7 and listed_after_reload(second) == dates
+}
+
+test "a late save doesn't bring back a card that another tab removed" {
+  set_time_limit(120s)
+  first = tab_with_a_fourth_card_unsaved()
+  kept = listed(first)[..3].list()
+  remove_row(open_tab("/"), 2)
+  (fifth, sixth) = (take_lesson(first), take_lesson(first))
+  expect listed_after_reload(first) == [sixth, fifth] + kept
+}
+
+test "each card that can't be saved says so, though earlier notices were dismissed" {
+  set_time_limit(120s)
+  tab = tab_with_three_cards()
+  (dates, saved) = (listed(tab), tab.stored(:local, "gradebook"))
+  tab.set_storage_full(true)
+  for _ in 0..3 {
+    _ = finish_lesson(tab)
+    expect is_reported_unsaved(tab)
+    dismiss_notices(tab)
+    tab.click("Back to the start")
+  }
+
+  expect listed_after_reload(tab) == dates and tab.stored(:local, "gradebook") == saved
+}
