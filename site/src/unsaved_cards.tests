@@ -107,3 +107,16 @@ test "each card that can't be saved says so, though earlier notices were dismiss
 
   expect listed_after_reload(tab) == dates and tab.stored(:local, "gradebook") == saved
 }
+
+test "nothing is erased until a question has counted another tab's cards too" {
+  set_time_limit(120s)
+  first = tab_with_a_fourth_card_unsaved()
+  second = open_tab("/")
+  for _ in 0..2 { _ = take_lesson(second) }
+  saved = listed(second)
+  first.click("Erase them")
+  expect first.is_visible("Erase all 6 of your report cards?") and saved.size == 5
+  agrees = each(true, false)
+  first.click(if agrees { "Erase" } else { "Cancel" })
+  expect listed_after_reload(first) == (if agrees { [] } else { saved })
+}
