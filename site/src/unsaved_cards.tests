@@ -1,7 +1,13 @@
 // Report cards that full storage couldn't take, in a browser with two tabs.
+import json
+import random
 import test_tabs { BrowserTab, css, open_tab, wait }
 import ./archive { begin_short_lesson }
+import ./rules/backup { Backup }
+import ./rules/cabinet { one_of }
+import ./rules/recent { Recent }
 import ./rules/samples { card_on }
+import ./views/files { choose }
 import ./views/gradebook { store_cards }
 
 with test_tabs
@@ -119,4 +125,83 @@ test "nothing is erased until a question has counted another tab's cards too" {
   agrees = each(true, false)
   first.click(if agrees { "Erase" } else { "Cancel" })
   expect listed_after_reload(first) == (if agrees { [] } else { saved })
+}
+
+// What should be in the browser, and in each tab besides. Cards go by their dates.
+data Model { saved: List<Text>, unsaved: List<List<Text>> = [[], []], is_full: Bool = false }
+
+fn Model.save_late(edit self, at: Int) {
+  if not @is_full { @saved += replace(edit @unsaved[at], []) }
+}
+
+type Step = lesson | removal | erasure | file | reload
+
+// Takes a step in one of the tabs, and in the model.
+fn Model.follow(edit self, step: Step, tab: BrowserTab, at: Int, edit rng: random.Rng) {
+  dates = listed(tab)
+  match step {
+    :lesson => {
+      @unsaved[at].push(finish_lesson(tab))
+      expect is_reported_unsaved(tab) == @is_full
+      @save_late(at)
+      tab.click("Back to the start")
+    }
+    :removal => if not dates.is_empty() {
+      row = rng.below(dates.size)
+      remove_row(tab, row)
+
+      // The tests' full storage won't even take less than it had.
+      is_refused = @is_full and @saved.has(dates[row])
+      expect tab.has_text(css("main"), "Nothing was removed") == is_refused
+      if not is_refused {
+        @saved.retain(date => date != dates[row])
+        @unsaved[at].retain(date => date != dates[row])
+        @save_late(at)
+      }
+
+      tab.click("Back to the start")
+    }
+    :erasure => if not dates.is_empty() {
+      tab.click("Erase them")
+      expect tab.has_text(css("dialog"), " {@saved.size + @unsaved[at].size} ")
+      tab.click("Erase")
+      (@saved, @unsaved[at]) = ([], [])
+    }
+    :file => {
+      card = card_on(rng.between(4, 100_000), 7, 12)
+      tab.click("Open the gradebook")
+      choose(tab, json.encode(Backup { seen: none, recent: Recent {}, cards: [card] }))
+      tab.click("Bring it in")
+      expect tab.is_visible("The file has been brought in.") == not @is_full
+      added = tab.texts(css("td.finished")).filter(date => not dates.has(date))
+      expect added.size == (if @is_full { 0 } else { 1 })
+      @saved += added
+      @save_late(at)
+      tab.click("Back to the start")
+    }
+    :reload => {
+      tab.reload()
+      @unsaved[at] = []
+    }
+  }
+}
+
+test "whatever two tabs do as storage fills and empties, each lists what's saved, and its own" {
+  set_time_limit(5m)
+  var rng = random.new(each(0..5))
+  tabs = [tab_with_three_cards(), open_tab("/")]
+  onlooker = open_tab("/")
+  var model = Model { saved: listed(onlooker) }
+  steps: List<Step> = [:lesson, :lesson, :lesson] + Step.all + [Step.removal, :file]
+  for _ in 0..16 {
+    model.is_full = rng.chance(0.4)
+    onlooker.set_storage_full(model.is_full)
+    at = rng.below(2)
+    model.follow(one_of(steps, edit rng), tabs[at], at, edit rng)
+    dismiss_notices(tabs[at])
+    expect listed_after_reload(onlooker).sorted() == model.saved.sorted()
+    for index, tab in tabs {
+      expect listed(tab).sorted() == (model.saved + model.unsaved[index]).sorted()
+    }
+  }
 }
