@@ -2,15 +2,30 @@
 import json
 import storage
 import ./rules/backup { Backup }
-import ./rules/card { Card, Gradebook, newest_first, read_gradebook }
+import ./rules/card { Card, Gradebook, max_cards, newest_first, read_gradebook }
 import ./rules/merge { Merge }
 import ./rules/recent { Recent }
 import ./rules/seen { Seen }
 import ./rules/specimen { Family, Specimen }
+import ./writer { writer }
 
-live saved_gradebook = storage.slot("gradebook", Gradebook {}, from_text: read_gradebook)
-pub live gradebook = @saved_gradebook.value
+// The slots only read. Each has what's really saved, and what couldn't be is kept beside it.
+live saved_gradebook = storage.slot(
+  "gradebook",
+  Gradebook {},
+  from_text: read_gradebook,
+  on.outside_change: settle_cards(),
+)
+
+live gradebook_writer = writer("gradebook")
+
+// This tab's cards that the browser wouldn't take, in the order that they were finished.
+pub var unsaved_cards: List<Card> = []
+pub live gradebook = @saved_gradebook.value.adding(@unsaved_cards)
 pub live cards = newest_first(@gradebook.cards)
+
+// These include any that an unsaved card has pushed off a full list, since they aren't gone yet.
+pub live all_cards = newest_first(@saved_gradebook.value.cards + @unsaved_cards)
 
 live saved_recent = storage.slot("recent", Recent {})
 pub live recent = @saved_recent.value
@@ -26,20 +41,49 @@ pub fn catch_up() {
   @saved_seen.read_again()
 }
 
-pub fn file(card: Card) { @saved_gradebook.change(book => book.add(card)) }
+pub fn read_cards_again() { @saved_gradebook.read_again() }
 
-pub fn remove_cards(unwanted: [Card]) { @saved_gradebook.change(book => book.remove(unwanted)) }
-
-pub fn count_cards_again() -> Int {
-  @saved_gradebook.read_again()
-  @cards.size
+// Another tab may have saved one of this tab's cards, from a file, and is then free to remove it.
+fn settle_cards() {
+  saved = @saved_gradebook.value.cards
+  @unsaved_cards.retain(card => not saved.has(card))
 }
 
-// A slot that saves over a damaged card leaves a copy of them all under the second key.
+// If the book is saved, the cards that are still unsaved are those in `left_over`.
+fn save_cards(book: Gradebook, left_over: [Card] = []) -> Bool {
+  if not @gradebook_writer.save(json.encode(book)) { return false }
+  @unsaved_cards = left_over.list()
+  read_cards_again()
+  true
+}
+
+pub fn file(card: Card) {
+  read_cards_again()
+  @unsaved_cards.push(card)
+  _ = save_cards(@gradebook)
+}
+
+// Returns false, and removes nothing, if the browser won't save what's left.
+pub fn remove_cards(unwanted: [Card]) -> Bool {
+  read_cards_again()
+  var book = copy @saved_gradebook.value
+  book.remove(unwanted)
+  waiting = @unsaved_cards.filter(card => not unwanted.has(card))
+
+  // This may have made room for the unsaved cards, but they mustn't cost any other its place.
+  if book.cards.size + waiting.size <= max_cards and save_cards(book.adding(waiting)) {
+    return true
+  }
+
+  if book.cards != @saved_gradebook.value.cards { return save_cards(book, left_over: waiting) }
+  @unsaved_cards = waiting
+  true
+}
+
 pub fn erase_cards() {
-  @saved_gradebook.set(Gradebook {})
-  for key in ["gradebook", "gradebook.replaced"] { _ = Storage.set(:local, key, none) }
-  @saved_gradebook.read_again()
+  @gradebook_writer.clear()
+  @unsaved_cards = []
+  read_cards_again()
 }
 
 pub fn remember(family: Family) { @saved_recent.change(met => met.add(family)) }
@@ -51,17 +95,17 @@ pub fn count(specimen: Specimen) { @saved_seen.change(counted => counted.add(spe
 // A count that's damaged is left out, so that the next browser knows that specimens may return.
 pub fn backup() -> Backup {
   catch_up()
-  @saved_gradebook.read_again()
+  read_cards_again()
   Backup {
     seen: if @saved_seen.is_unreadable { none } else { @seen },
     recent: @recent,
-    cards: @cards,
+    cards: @all_cards,
   }
 }
 
 pub fn plan_merge(offered: [Card]) -> Merge {
-  @saved_gradebook.read_again()
-  Merge(@gradebook.cards, offered)
+  read_cards_again()
+  Merge(@all_cards, offered)
 }
 
 pub type Outcome = saved | cards_unsaved | count_unsaved
@@ -79,14 +123,7 @@ pub fn bring_in(offered: Backup, merge: Merge) -> Outcome {
 }
 
 fn save_merged(merge: Merge) -> Bool {
-  before = @gradebook
-  if not @saved_gradebook.change(book => merge.apply(edit book)) { return false }
-  if not @saved_gradebook.has_failed {
-    // A slot doesn't write a value that's encoded like the last, as one that only lost damage is.
-    return not before.is_damaged or Storage.set(:local, "gradebook", json.encode(@gradebook))
-  }
-
-  // A slot holds on to a change that it couldn't save, and would slip it in with the next card.
-  @saved_gradebook.change(book => book = before)
-  false
+  read_cards_again()
+  var book = Gradebook { cards: @all_cards }
+  merge.apply(edit book) and save_cards(book)
 }

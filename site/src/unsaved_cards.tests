@@ -5,9 +5,10 @@ import test_tabs { BrowserTab, css, open_tab, wait }
 import ./archive { begin_short_lesson }
 import ./rules/backup { Backup }
 import ./rules/cabinet { one_of }
+import ./rules/card { Card, Gradebook }
 import ./rules/recent { Recent }
 import ./rules/samples { card_on }
-import ./views/files { choose }
+import ./views/files { choose, saved_by }
 import ./views/gradebook { store_cards }
 
 with test_tabs
@@ -125,6 +126,72 @@ test "nothing is erased until a question has counted another tab's cards too" {
   agrees = each(true, false)
   first.click(if agrees { "Erase" } else { "Cancel" })
   expect listed_after_reload(first) == (if agrees { [] } else { saved })
+}
+
+fn fifty_cards(first_day: Int) -> List<Card> {
+  card = card_on(first_day, 7, 12)
+  List.filled_by(50, day => Card { ..card, finished_at: card.finished_at + 24h * (49 - day) })
+}
+
+fn stored_cards(tab: BrowserTab) -> List<Card> {
+  json.decode<Gradebook>(tab.stored(:local, "gradebook") else panic("nothing is saved")).cards
+}
+
+test "an unsaved card costs none of 50 newer ones that another tab saved, even unheard" {
+  set_time_limit(120s)
+  tab = tab_with_a_fourth_card_unsaved()
+  cards = fifty_cards(1000)
+  tab.store(:local, "gradebook", json.encode(Gradebook { cards }), is_heard: false)
+  _ = finish_lesson(tab)
+  expect tab.is_visible("All 50 lessons") and not is_reported_unsaved(tab)
+  expect stored_cards(tab)[1..] == cards[..49]
+}
+
+test "a card that an unsaved one pushes off a full list still counts, until it's really gone" {
+  set_time_limit(120s)
+  tab = open_tab("/")
+  store_cards(tab, fifty_cards(1))
+  tab.set_storage_full(true)
+  (earlier, later) = (take_lesson(tab), take_lesson(tab))
+  tab.set_storage_full(false)
+  dates = listed(tab)
+  expect dates.size == 50 and dates[..2] == [later, earlier]
+  tab.click("Erase them")
+  expect tab.is_visible("Erase all 52 of your report cards?")
+  tab.click("Cancel")
+  remove_row(tab, 0)
+  expect stored_cards(tab) == fifty_cards(1)
+  expect json.decode<Backup>(saved_by(tab)).cards.size == 51
+}
+
+test "Erase them asks again if another tab's new card leaves the number as it was" {
+  tab = open_tab("/")
+  store_cards(tab, fifty_cards(1))
+  tab.click("Erase them")
+  store_cards(tab, fifty_cards(2))
+  tab.click("Erase")
+  expect tab.has_text(css("dialog"), "Another tab") and stored_cards(tab) == fifty_cards(2)
+}
+
+test "an unsaved card stays gone, once another tab has brought it in from a file and removed it" {
+  set_time_limit(120s)
+  first = tab_with_a_fourth_card_unsaved()
+  first.click("Open the gradebook")
+  file = saved_by(first)
+  first.click("Back to the start")
+  second = open_tab("/")
+  kept = listed(second)
+  second.click("Open the gradebook")
+  choose(second, file)
+  second.click("Bring it in")
+  second.click("Back to the start")
+  first.click(css(".cards button:first-child"))
+  expect first.is_visible("All 4 lessons") and not is_reported_unsaved(first)
+  first.click("Back to the start")
+
+  remove_row(second, 0)
+  latest = take_lesson(first)
+  expect listed_after_reload(first) == [latest] + kept
 }
 
 // What should be in the browser, and in each tab besides. Cards go by their dates.

@@ -118,6 +118,28 @@ pub fn Gradebook.add(edit self, card: Card) {
   @cards.truncate(max_cards)
 }
 
+// The gradebook as it would be with these cards saved too. The last of them was finished last.
+pub fn Gradebook.adding(self, unsaved: [Card]) -> Gradebook {
+  // Saving late brings back no card that another tab has removed.
+  claim every card in result.cards { @cards.has(card) or unsaved.has(card) }
+
+  // Nor does it cost a card, unless the gradebook is full of the latest and others at least as new.
+  claim every card: Card {
+    if (@cards.has(card) or unsaved.has(card)) and not result.cards.has(card) {
+      result.cards.size == 50 and card != unsaved.last() and every other in result.cards {
+        other == unsaved.last() or other.finished_at >= card.finished_at
+      }
+    }
+  }
+
+  claim result.is_damaged == @is_damaged
+
+  latest = unsaved.last() else return self
+  var book = Gradebook { cards: (@cards + unsaved).filter(card => card != latest) }
+  book.add(latest)
+  Gradebook { ..book, is_damaged: @is_damaged }
+}
+
 pub fn Gradebook.remove(edit self, unwanted: [Card]) {
   claim every card: Card {
     @cards.has(card) == ((old @cards).has(card) and not unwanted.has(card))

@@ -8,6 +8,7 @@ h1 { margin: 0 0 0.5rem; font-size: clamp(1.8rem, 5vw, 2.6rem); font-weight: nor
 /* The buttons stay within reach, all the way down a list of 50. */
 .ticked { position: sticky; top: 0; z-index: 5; padding-block: 0.5rem; background: var(--paper); }
 .ticked span { color: var(--ink-soft); }
+.ticked strong { color: var(--wrong); }
 
 .lessons :global(tr) { --row-background: var(--paper); }
 .lessons :global(tbody tr:hover) { --row-background: #f3ead2; }

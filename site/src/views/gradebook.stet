@@ -76,14 +76,15 @@ view CardList(cards: List<Card>) {
     selectable: true,
   )
   live ticked = @table.selected_rows().map(line => cards[line.index])
+  var was_refused = false
 
   action ask_to_remove(unwanted: List<Card>) {
     skip if running
 
     question = "Remove {unwanted.size.with_noun("report card", "report cards")}?"
     if await dialog.confirm(question, accept: "Remove", is_destructive: true) {
-      archive.remove_cards(unwanted)
-      @table.clear_selection()
+      @was_refused = not archive.remove_cards(unwanted)
+      if not @was_refused { @table.clear_selection() }
     }
   }
 
@@ -100,6 +101,11 @@ view CardList(cards: List<Card>) {
         "Remove these"
       </button>
       <span role="status">"{@ticked.size} ticked"</span>
+      if @was_refused {
+        <strong role="alert">
+          "Nothing was removed, since the browser wouldn't save the change."
+        </strong>
+      }
     </div>
     <data_table.Table
       class="lessons"

@@ -56,13 +56,14 @@ action ask_to_erase() {
 
   var detail = ""
   loop {
-    count = archive.cards.size
-    question = erase_question(count)
+    counted = archive.all_cards
+    question = erase_question(counted.size)
     if not await dialog.confirm(question, detail: detail, accept: "Erase", is_destructive: true) {
       return
     }
 
-    if archive.count_cards_again() <= count { return archive.erase_cards() }
+    archive.read_cards_again()
+    if archive.all_cards.all(card => counted.has(card)) { return archive.erase_cards() }
     detail = "Another tab has added to your cards."
   }
 }

@@ -12,6 +12,8 @@ h1 { margin: 0; font-size: clamp(1.8rem, 5vw, 2.6rem); font-weight: normal; }
 .score { margin: 0; padding: 0.5rem 1rem; border: 4px double; border-radius: 10px; color: var(--wrong); line-height: 1.1; text-align: center; rotate: 4deg; }
 .score strong { display: block; font-size: clamp(1.3rem, 4vw, 2.1rem); white-space: nowrap; }
 
+.unsaved { margin: 1rem 0 0; padding-inline-start: 0.75rem; border-inline-start: 3px solid; color: var(--wrong); line-height: 1.3; }
+
 article :global([role="tablist"]) { margin-top: 1rem; }
 article :global([role="tabpanel"] > section:first-child) { margin-top: 0; padding-top: 1.5rem; border-top: 0; }
 

@@ -28,6 +28,13 @@ pub view Report(card: Card) {
       score={tally(@answers)}
       source={if @is_pooled { "" } else { locale.date_time(card.finished_at) }}
     />
+    if archive.unsaved_cards.has(card) {
+      <p class="unsaved" role="alert">
+        <strong>"This card couldn't be saved. "</strong>
+        "The browser's storage may be full. If you make room, it will be saved with your next card. "
+        "Until then, reloading or closing this tab loses it, unless you save the gradebook to a file."
+      </p>
+    }
     if @cards.size > 1 {
       <tabs.Tabs
         id="scope"
