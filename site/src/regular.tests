@@ -292,3 +292,34 @@ test "a tab that was frozen while another used up the collection finds that out 
   if is_under_way { wait(3s) } else { tab.click("Begin the lesson") }
   expect tab.is_visible(notice)
 }
+
+// Takes a lesson from the first screen, and checks that it pictures nothing that's been seen.
+fn Regular.sit_anew(edit self, tab: BrowserTab, questions: Int) {
+  tab.click(css("strong", text: "{questions} questions"))
+  tab.click("Begin the lesson")
+  @studied = Set()
+  while tab.count(css(".stage")) == 1 {
+    if tab.count(css(".study")) == 1 { expect not @seen.has(tab.name_of(css(".study .picture"))) }
+    @watch(tab)
+  }
+
+  tab.click("Back to the start")
+}
+
+test "a tab whose count couldn't be saved avoids what another has shown since, and saves both" {
+  set_time_limit(5m)
+  first = open_tab("/")
+  first.set_storage_full(true)
+  var regular = Regular {}, other = Regular {}
+  regular.sit_anew(first, 12)
+  first.set_storage_full(false)
+  second = open_tab("/")
+  for _ in 0..3 { other.sit_anew(second, 36) }
+
+  regular.seen.extend(other.seen.keys())
+  regular.sit_anew(first, 36)
+  for tab in [first, second] {
+    tab.reload()
+    regular.sit_anew(tab, 12)
+  }
+}
