@@ -4,6 +4,7 @@ import random
 import test_tabs { BrowserTab, css, open_tab, wait }
 import ./archive { begin_short_lesson, tab_with_an_old_card }
 import ./pupil { Pupil, attributes_in, begin }
+import ./rules/recent { Recent }
 import ./rules/samples { all_but, families_of }
 import ./rules/seen { Seen }
 import ./rules/specimen { all_families, members_of }
@@ -293,16 +294,18 @@ test "a tab that was frozen while another used up the collection finds that out 
   expect tab.is_visible(notice)
 }
 
-// Takes a lesson from the first screen, and checks that it pictures nothing that's been seen.
+// This also checks the specimens that are never asked about.
+fn Regular.watch_anew(edit self, tab: BrowserTab) {
+  if tab.count(css(".study")) == 1 { expect not @seen.has(tab.name_of(css(".study .picture"))) }
+  @watch(tab)
+}
+
+// Takes a whole lesson, from the first screen and back to it.
 fn Regular.sit_anew(edit self, tab: BrowserTab, questions: Int) {
   tab.click(css("strong", text: "{questions} questions"))
   tab.click("Begin the lesson")
   @studied = Set()
-  while tab.count(css(".stage")) == 1 {
-    if tab.count(css(".study")) == 1 { expect not @seen.has(tab.name_of(css(".study .picture"))) }
-    @watch(tab)
-  }
-
+  while tab.count(css(".stage")) == 1 { @watch_anew(tab) }
   tab.click("Back to the start")
 }
 
@@ -321,5 +324,45 @@ test "a tab whose count couldn't be saved avoids what another has shown since, a
   for tab in [first, second] {
     tab.reload()
     regular.sit_anew(tab, 12)
+  }
+}
+
+// The descriptions of the specimens in the saved count, and of those whose family is on the list.
+fn saved_records(tab: BrowserTab) -> (Set<Text>, Set<Text>) {
+  count = json.decode<Seen>(tab.stored(:local, "seen") else json.encode(Seen()))
+  list = json.decode<Recent>(tab.stored(:local, "recent") else json.encode(Recent {}))
+  counted = all_families().flat_map(members_of).filter(specimen => count.has(specimen))
+  (Set.of(counted.map(describe)), Set.of(list.families.flat_map(members_of).map(describe)))
+}
+
+test "as storage fills and empties, two tabs avoid the saved count, and it gains all that they show" {
+  set_time_limit(5m)
+  var rng = random.new(each(0..3))
+  tabs = [open_tab("/"), open_tab("/")]
+
+  // What each tab has shown since there was last room, and what should be saved by now.
+  var unsaved = [Set<Text>(), Set<Text>()], due = Set<Text>()
+  for _ in 0..12 {
+    (is_full, at) = (rng.chance(0.5), rng.below(2))
+    tab = tabs[at]
+    tab.set_storage_full(is_full)
+    if rng.chance(0.2) {
+      tab.reload()
+      unsaved[at] = Set()
+    }
+
+    var regular = Regular { seen: saved_records(tab).0 }
+    regular.seen.extend(unsaved[at].keys())
+    _ = begin_short_lesson(tab)
+    for _ in 0..6 { regular.watch_anew(tab) }
+    tab.click("Pause")
+    tab.click("Leave the lesson")
+    unsaved[at].extend(regular.studied.keys() + regular.paired.keys())
+    if not is_full {
+      for edit shown in unsaved { due.extend(replace(edit shown, Set()).keys()) }
+    }
+
+    (counted, listed) = saved_records(tab)
+    expect due.keys().filter(words => not counted.has(words) or not listed.has(words)) == []
   }
 }
