@@ -24,6 +24,7 @@ claim never uses Storage.set except [
   archive.remember,
   archive.count,
   archive.count_afresh,
+  archive.save_again,
 ]
 
 task open_each_screen_at_its_top {

@@ -28,10 +28,17 @@ pub live cards = newest_first(@gradebook.cards)
 pub live all_cards = newest_first(@saved_gradebook.value.cards + @unsaved_cards)
 
 live saved_recent = storage.slot("recent", Recent {})
-pub live recent = @saved_recent.value
+live recent_writer = writer("recent")
+var unsaved_recent = Recent {}
+
+// A file's families only fill any room that's left, so they wait apart from those that were met.
+var unsaved_offered = Recent {}
+pub live recent = @saved_recent.value.adding(@unsaved_recent, @unsaved_offered)
 
 live saved_seen = storage.slot("seen", Seen())
-pub live seen = @saved_seen.value
+live seen_writer = writer("seen")
+var unsaved_seen = Seen()
+pub live seen = @saved_seen.value.adding(@unsaved_seen)
 
 pub live has_lost_track = @saved_recent.is_unreadable or @saved_seen.is_unreadable
 
@@ -86,11 +93,55 @@ pub fn erase_cards() {
   read_cards_again()
 }
 
-pub fn remember(family: Family) { @saved_recent.change(met => met.add(family)) }
+fn save_recent() {
+  @saved_recent.read_again()
+  if not @recent_writer.save(json.encode(@recent)) { return }
+  (@unsaved_recent, @unsaved_offered) = (Recent {}, Recent {})
+  @saved_recent.read_again()
+}
 
-pub fn count_afresh() { @saved_seen.set(Seen()) }
+pub fn remember(family: Family) {
+  @unsaved_recent.add(family)
+  save_recent()
+}
 
-pub fn count(specimen: Specimen) { @saved_seen.change(counted => counted.add(specimen)) }
+fn save_count() -> Bool {
+  @saved_seen.read_again()
+  if not @seen_writer.save(json.encode(@seen)) { return false }
+  @unsaved_seen = Seen()
+  @saved_seen.read_again()
+  true
+}
+
+// An empty count keeps its room in storage, so it's only cleared if it can't be saved.
+pub fn count_afresh() {
+  if not @seen_writer.save(json.encode(Seen())) { @seen_writer.clear() }
+  @unsaved_seen = Seen()
+  @saved_seen.read_again()
+}
+
+pub fn count(specimen: Specimen) {
+  @unsaved_seen.add(specimen)
+  _ = save_count()
+}
+
+live is_count_unsaved = @unsaved_seen != Seen()
+live is_recent_unsaved = @unsaved_recent != Recent {} or @unsaved_offered != Recent {}
+
+pub fn save_again() {
+  if @is_count_unsaved { _ = save_count() }
+  if @is_recent_unsaved { save_recent() }
+}
+
+// Nothing says when there's room again, and another tab's lessons can only avoid what's saved.
+task wait_for_room {
+  run while @is_count_unsaved or @is_recent_unsaved
+
+  loop {
+    await sleep(1s)
+    save_again()
+  }
+}
 
 // A count that's damaged is left out, so that the next browser knows that specimens may return.
 pub fn backup() -> Backup {
@@ -113,12 +164,13 @@ pub type Outcome = saved | cards_unsaved | count_unsaved
 // The count goes first, so that no card is ever here without it.
 pub fn bring_in(offered: Backup, merge: Merge) -> Outcome {
   if offered.seen is some(theirs) {
-    @saved_seen.change(counted => counted.add_all(theirs))
-    if @saved_seen.has_failed { return :count_unsaved }
+    @unsaved_seen.add_all(theirs)
+    if not save_count() { return :count_unsaved }
   }
 
   are_cards_saved = save_merged(merge)
-  @saved_recent.change(met => met.fill_from(offered.recent))
+  @unsaved_offered.fill_from(offered.recent)
+  save_recent()
   if are_cards_saved { :saved } else { :cards_unsaved }
 }
 

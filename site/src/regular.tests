@@ -366,3 +366,31 @@ test "as storage fills and empties, two tabs avoid the saved count, and it gains
     expect due.keys().filter(words => not counted.has(words) or not listed.has(words)) == []
   }
 }
+
+test "soon after there's room, an idle tab saves what it has shown" {
+  set_time_limit(120s)
+  tab = open_tab("/")
+  tab.set_storage_full(true)
+  var regular = Regular {}
+  regular.sit_anew(tab, 12)
+  tab.set_storage_full(false)
+  wait(1s)
+  (counted, listed) = saved_records(tab)
+  expect counted == regular.seen and regular.seen.keys().all(words => listed.has(words))
+}
+
+test "counting afresh outlasts full storage, a reload and another tab's late save" {
+  set_time_limit(120s)
+  tabs = [open_tab("/"), open_tab("/")]
+  tabs[0].store(:local, "seen", json.encode(all_but(families_of(:shell)[..40])))
+  tabs[0].set_storage_full(true)
+  var regular = Regular {}
+  regular.sit_anew(tabs[0], 12)
+  tabs[1].click(css("strong", text: "36 questions"))
+  tabs[1].click("Begin the lesson")
+  tabs[1].click("Carry on")
+  tabs[1].reload()
+  tabs[0].set_storage_full(false)
+  wait(1s)
+  expect saved_records(tabs[1]).0 == regular.seen
+}

@@ -34,3 +34,11 @@ pub fn Recent.fill_from(edit self, other: Recent) {
     if @families.size < max_families { @families.push_unique(family) }
   }
 }
+
+// The saved list, with the families that a tab has met, or had from a file, and couldn't save.
+pub fn Recent.adding(self, met: Recent, offered: Recent) -> Recent {
+  var all = self
+  for family in reverse met.families { all.add(family) }
+  all.fill_from(offered)
+  all
+}

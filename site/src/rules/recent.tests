@@ -26,3 +26,11 @@ test "another list's families come after these, once each, and its oldest are le
   recent.fill_from(Recent { families: [theirs[0], ours[9], theirs[0]] + theirs[1..] })
   expect recent.families == ours + theirs[..3]
 }
+
+test "unsaved families come before the saved list, and a file's only fill any room after it" {
+  (shells, beetles, pods) = (families_of(:shell), families_of(:beetle), families_of(:seedpod))
+  saved = Recent { families: shells[..176].list() }
+  met = Recent { families: [beetles[0], shells[0], beetles[1]] }
+  expect saved.adding(met, Recent { families: pods }).families
+    == met.families + shells[1..176] + pods[..2]
+}

@@ -41,3 +41,14 @@ pub fn Seen.add_all(edit self, other: Seen) {
 
   @families = List.filled_by(family_count, at => @families[at] | other.families[at])
 }
+
+// The saved count, with what a tab has shown and couldn't save.
+pub fn Seen.adding(self, unsaved: Seen) -> Seen {
+  claim every specimen: Specimen {
+    result.has(specimen) == (@has(specimen) or unsaved.has(specimen))
+  }
+
+  var both = self
+  both.add_all(unsaved)
+  both
+}
