@@ -16,7 +16,8 @@ pub helper writer(key: Str) {
     not @slot.has_failed
   }
 
-  // This works even when storage is full. A slot may once have left a copy under the second key.
+  // This works even when storage is full. An older version of the page may have left a copy under
+  // the second key.
   pub fn clear() {
     for suffix in ["", ".replaced"] { _ = Storage.set(:local, "{key}{suffix}", none) }
   }
