@@ -29,7 +29,7 @@ The first screen shows your newest six cards. The gradebook lists them all, newe
 
 - Its chart has a dot for each card, oldest first, with an 80% bar. From four cards on, a sentence compares all the answers on the older half with those on the newer half, by the main curve's rule. The middle card of an odd number is left out.
 - "Pool these" opens a report of just the ticked cards, and needs two or more. "Remove these" asks first, and leaves the count of specimens and the list of families alone. Ticks last until you leave the screen.
-- "Erase them", on the first screen, erases every card, and its question says how many that is. You're asked again if another tab has made it more meanwhile.
+- "Erase them", on the first screen, erases every card, and its question says how many that is. That includes this tab's unsaved cards, and anything damaged goes too. You're asked again if another tab has added a card meanwhile.
 - A lesson that you finish is always kept, with the newest 49 of the others, even if all of those are dated later. After that it's a card like any other, and goes by its date.
 
 ## Files
@@ -59,12 +59,29 @@ These limits remain.
 
 - **Lessons from before there was a count** aren't in it, apart from what you've since looked at on their cards.
 - **Two tabs** share the count, and a cousin is counted as soon as its specimen is studied. If one tab uses up what the other was going to teach, that lesson stops to tell you, even partway through. A specimen that you've already studied isn't withdrawn if, before its question, another tab shows it or its cousin on a card that's older than the count, or starts the count afresh. If two tabs turn a slide within a few milliseconds of each other, one may miss what the other showed, or save over it.
-- **Full storage.** The count takes under 1 KB and never grows. If the browser won't save it, or the list of families, what's added lasts until a reload, and other tabs don't know of it. A browser that's killed can lose its last minute of saves.
+- **Full storage.** The count takes under 1 KB and never grows, so once it's been saved there's room for it. Until then it has the limits below.
 - **If the count or the list is damaged,** the first screen says that what you've seen may return, and that record starts again from nothing.
+
+## Full storage, and two tabs
+
+Each save starts from what's in the browser at that moment, so what another tab has added or removed stands.
+
+- **A card that can't be saved says so on its report,** for as long as that's true. Its tab still lists it, and "Save to a file" includes it. Once there's room, it's saved with that tab's next card, or when you remove cards or bring in a file there.
+- **Specimens and families that can't be saved** are still avoided in their tab, along with all that's in the saved count. The tab tries again each second, and adds them once there's room.
+- Erasing and counting afresh work however full storage is. So does removing cards, in Chromium. If a browser refuses that, nothing is removed, and the gradebook says so.
+
+These limits remain.
+
+- **What's unsaved is only in its own tab,** and is lost if that's reloaded or closed first. Until it's saved, another tab may picture those specimens. Erasing or counting afresh in another tab doesn't reach it, so it's still added afterward.
+- **Unsaved cards are saved together or not at all,** even if there's room for one of them.
+- **The list shows at most 50 cards.** One that an unsaved card pushes off isn't gone until the next card is saved, so "Erase them" and files count it, and can have more than 50. A removal doesn't save the unsaved cards if they would make more than 50.
+- **A background tab may be slow to try again,** since browsers hold back its timers by up to a minute, and a frozen one waits until it wakes.
+- **If two tabs save within a few milliseconds of each other,** one may save over the other, since a browser has no lock for this. That can lose a card or a counted specimen without a word, or undo a removal, an erasure or a fresh count.
+- **A browser that's killed** can lose its last minute of saves, cards included.
 
 ## The rules, and what's proved
 
-The proofs cover what the page works out, and not what it draws or saves. **None says that a card or a count reaches the browser's storage, or that a tab knows what another has saved.** Nor does any say that the page hands each rule the right count, list of families, card or file. Those are only tested, and REVIEWS.md has cases where they go wrong.
+The proofs cover what the page works out, and not what it draws or saves. **None says that a card or a count reaches the browser's storage, or that a tab knows what another has saved.** Nor does any say that the page hands each rule the right count, list of families, card or file. Those are only tested.
 
 These are proved for every lesson. Most are claims on the types in `rules/lesson.stet` and `rules/sitting.stet`.
 
@@ -103,6 +120,7 @@ These are proved for the gradebook and its files.
 - **A merge never counts a lesson twice or alters a card.** It keeps at most 50, and only leaves one out for 50 that are at least as new. Its figures for new, already here and left out are exact. It only goes ahead if your cards are still those that it was worked out from, and then costs you just as many as was worked out. That the dialog shows those figures is only tested.
 - A file's card is only accepted if it has a lesson's shape, and the check for that passes just the cards that are described above. Decoding the file, and counting its unreadable cards, are only tested.
 - **A merged count has just the specimens of the two counts,** and lessons avoid all of a count, as above. Your list of families keeps all of its own, in order, and takes the file's until it's full.
+- **Adding a tab's unsaved cards to the saved ones** makes up no card and brings none back. It only leaves one out of a full gradebook, for the latest lesson's card and others that are at least as new. Adding its unsaved specimens to the saved count gives just those of both.
 - Only an answer, or finishing early, adds a lesson's card. Erasing, removing and bringing in a file each take a yes in a dialog. Both proofs rely on Stet's experimental model of pages. The number of cards in the question for "Erase them" is only tested.
 
 ## What's only tested
@@ -119,7 +137,9 @@ These are proved for the gradebook and its files.
 - Where a point stands within its band, the intervals, the check for tiredness and the card's sentences. The 95% interval is compared with the textbook's for every score that a pool can have. The card says "may have" of a fade that isn't clear, and says that the curve fell or rose only if its first and last 80% bars are apart. If the curve fell but no feature faded, it says that each still scored 75% or more at gaps of 14–29, in place of "Nothing faded".
 - That a damaged card costs no other, even if what's saved, or a file, is no longer JSON.
 - That every real lesson's card, whole or finished early, passes the check for shape, and reads the same in another browser. That a file's count reaches the next lesson, which the regular tries with 20 lessons in one browser and 10 in another.
-- The trend's chart and sentence, and what happens when storage is full or another tab changes the cards during a dialog.
+- The trend's chart and sentence, and what happens when another tab changes the cards during a dialog.
+- What's saved, and what you're told, when storage is full. Two tabs take random steps as storage fills and empties, and their cards (`unsaved_cards.tests`) and the saved count (`regular.tests`) are compared with plain models. The tests' full storage refuses every save, so a removal from storage that's really full was only tried by hand.
+- That what a dialog says it will do to a damaged gradebook is still so after a reload.
 - That the pause and the gradebook fit a 390 px phone, and that a question there takes at most 150 px. That's with Liberation Serif, where the wordiest takes 130 px, so another font has room for one more line.
 - All else that the page draws, and its timing, keys, pauses and saving. A simulated pupil (`pupil.tests`) sits whole lessons knowing only the drawings and words that were on the screen, and counts each gap for itself. The report card is compared with its notes.
 
@@ -136,6 +156,6 @@ What's read back from the browser is checked at run time, but only for its form,
 
 ## The code
 
-It's all in site/src. `rules/` has the proved rules, `art/` draws the specimens, `words/` has their names and the teacher's sentences, and `views/` has the screens. `school.stet` runs a lesson, and `archive.stet` saves.
+It's all in site/src. `rules/` has the proved rules, `art/` draws the specimens, `words/` has their names and the teacher's sentences, and `views/` has the screens. `school.stet` runs a lesson, and `archive.stet` saves, through `writer.stet`.
 
 The page uses Stet's look, data table, dialogs, tabs, tooltips, shortcuts, icons and the file button from uploads. It leaves out toasts, since feedback has to come and go with its slide, and word of a file has to stay until the next one is chosen. Nothing is sent anywhere, so it has no use for the queue of uploads. Stet has no part for charts here, so those are plain SVG.
