@@ -50,6 +50,30 @@ test "the teacher's feedback gives the gap that the pupil counted" {
   }
 }
 
+test "the teacher's aside changes every six slides, and the first is back on slides 67 to 72" {
+  set_time_limit(120s)
+  tab = open_tab("/")
+  tab.click(css("strong", text: "36 questions"))
+  tab.click("Begin the lesson")
+  var asides = Map<Int, Text>()
+  for slide in 1..=72 {
+    expect tab.is_visible("Slide {slide}")
+    is_study = tab.count(css(".study")) == 1
+    if is_study { asides[slide] = tab.texts(css(".speech p"))[0] } else { tab.press("left") }
+    wait(if is_study { 3s } else { 2s })
+  }
+
+  promise = "There will be a quiz, and it will come when you don't expect it."
+  for (first, last, aside) in [
+    (1, 6, promise),
+    (7, 12, "Note the outline, the color and the markings."),
+    (67, 72, promise),
+  ] {
+    said = asides.keys().filter(slide => first <= slide <= last).map(slide => asides[slide])
+    expect not said.is_empty() and said.all(words => words == aside)
+  }
+}
+
 test "the arrow keys answer, but not during study, in a pause or when they're held down" {
   var pupil = begin()
   tab = pupil.tab

@@ -364,3 +364,36 @@ test "whatever is damaged, what a dialog says is done, and is still so after a r
     expect not all_stored(tab).any(((_, text)) => text is some(kept) and kept.contains("answers"))
   }
 }
+
+test "a file brings back the cards that were erased, however often that's done" {
+  tab = gradebook_with([3, 2, 1].map(day => card_on(day, day, 12)))
+  dates = tab.texts(css("td.finished"))
+  file = saved_by(tab)
+  for _ in 0..2 {
+    tab.click("Back to the start")
+    tab.click("Erase them")
+    tab.click("Erase")
+    tab.click("Open the gradebook")
+    choose(tab, file)
+    expect says(tab, "Its cards: 3 new, 0 already here and 0 unreadable.")
+    tab.click("Bring it in")
+  }
+
+  tab.reload()
+  tab.click("Open the gradebook")
+  expect scores_in(tab) == ["3 of 12", "2 of 12", "1 of 12"]
+  expect tab.texts(css("td.finished")) == dates
+}
+
+test "the file is gradebook.json, and has the count, the list and the cards in that order" {
+  card = card_on(1, 7, 12)
+  tab = gradebook_with([card])
+  tab.click("Save to a file")
+  files = tab.downloads()
+  expect files.map(file => file.name) == ["gradebook.json"]
+  expect files[0].text()
+    == [
+      `{"seen":`, json.encode(Seen()), `,"recent":`, json.encode(Recent {}), `,"cards":[`,
+      json.encode(card), `]}`,
+    ].join("")
+}

@@ -89,6 +89,23 @@ test "four cards have four dots with their bars, and a trend, and three have no 
   expect tab.texts(css("#trend .finding")) == ["Take four lessons to see a trend."]
 }
 
+test "up to eight dots have their percentages above them, and nine only have their figures" {
+  cards = cards_with(List.filled_by(9, at => (at + 1, 12)))
+  tab = gradebook_with(cards[..8].list())
+  expect tab.texts(css("#trend .value")) == ["8%", "17%", "25%", "33%", "42%", "50%", "58%", "67%"]
+  for (label, dot) in [("x", "cx"), ("y", "cy")] {
+    expect attributes_in(tab, "#trend", ".value", label)
+      == attributes_in(tab, "#trend", ".point", dot)
+  }
+
+  expect attributes_in(tab, "#trend", ".value", "dy") == List<Text>.filled(8, "-15")
+
+  store_cards(tab, cards)
+  expect tab.count(css("#trend .point")) == 9 and tab.count(css("#trend .value")) == 0
+  tab.click(css("summary", text: "The figures for each lesson"))
+  expect tab.texts(css("#trend li")).size == 9
+}
+
 fn five_cards() -> List<Card> {
   cards_with([(10, 12), (24, 36), (0, 24), (18, 24), (20, 24)])
 }

@@ -132,6 +132,34 @@ test "a fade that's only possible on one card is clear on five" {
   )
 }
 
+test "the note on fading calls it a hint, until each dot rests on six questions" {
+  (count, ending) = each(
+    (2, "Each dot rests on 4 questions, so take this as a hint. More lessons will sharpen it."),
+    (3, "Each dot rests on 6 questions."),
+  )
+
+  tab = open_newest(List.filled_by(count, at => card_on(at + 1, 20, 24)))
+  tab.click("All {count} lessons")
+  expect tab.texts(css("#fading .footnote"))[0].ends_with(ending)
+}
+
+test "the owl's comment and its look go by the score" {
+  (right, opening, mood) = each(
+    (24, "Flawless.", "pleased"),
+    (23, "A collector's eye.", "pleased"),
+    (21, "A collector's eye.", "pleased"),
+    (20, "Sound work", "pleased"),
+    (17, "Sound work", "pleased"),
+    (16, "Something stuck.", "calm"),
+    (14, "Something stuck.", "calm"),
+    (13, "A coin might have done as well.", "calm"),
+  )
+
+  tab = open_newest([card_on(1, right, 24)])
+  expect tab.texts(css(".comment"))[0].starts_with(opening)
+  expect tab.count(css(".owl.{mood}")) == 1
+}
+
 test "one right in four is a clear fade" {
   tab = open_newest([card_with(2, [2, 2, 2, 2], [2, 2, 0, 1])])
   expect tab.is_visible("Color faded first, at gaps of 6–13.")
@@ -190,6 +218,37 @@ test "the review lists every pair, with the gap that the pupil counted" {
       expect cells[5] == (if note.is_right { "Right" } else { "Missed" })
     }
   }
+}
+
+data Row { number: Int, gap: Int, pictures: List<Sight>, mark: Text }
+
+// The rows on this page of "Every question".
+fn rows_in(tab: BrowserTab) -> List<Row> {
+  List.filled_by(tab.count(css("#review tbody tr")), at => {
+    line = "#review tbody tr:nth-child({at + 1})"
+    cells = tab.texts(css("{line} td"))
+    Row {
+      number: cells[0].to_int() else panic("that isn't a number"),
+      gap: cells[4].to_int() else panic("that isn't a gap"),
+      pictures: [".seen", ".unseen"].map(cell => look_at(tab, "{line} {cell} .picture")),
+      mark: cells[5],
+    }
+  })
+}
+
+test "sorting by gap goes back to the first page, and each question keeps its own row" {
+  set_time_limit(120s)
+  tab = open_newest([card_on(1, 15, 24)])
+  var asked = rows_in(tab)
+  tab.click("Next page")
+  asked += rows_in(tab)
+  tab.click(css("th button", text: "Gap"))
+  expect tab.is_disabled("Previous page")
+  var sorted = rows_in(tab)
+  tab.click("Next page")
+  sorted += rows_in(tab)
+  expect sorted.map(row => row.gap) == asked.map(row => row.gap).sorted()
+  expect asked.size == 24 and sorted.sorted_by(row => row.number) == asked
 }
 
 // Opens whatever is folded away, using only the keyboard.
