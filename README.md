@@ -156,6 +156,6 @@ What's read back from the browser is checked at run time, but only for its form,
 
 ## The code
 
-It's all in site/src. `rules/` has the proved rules, `art/` draws the specimens, `words/` has their names and the teacher's sentences, and `views/` has the screens. `school.stet` runs a lesson, and `archive.stet` saves, through `writer.stet`.
+It's all in site/src. `rules/` has the proved rules, `art/` draws the specimens, `words/` has their names and the teacher's sentences, and `views/` has the screens. `school.stet` runs a lesson, and `archive.stet` saves, through `record.stet`.
 
 The page uses Stet's look, data table, dialogs, tabs, tooltips, shortcuts, icons and the file button from uploads. It leaves out toasts, since feedback has to come and go with its slide, and word of a file has to stay until the next one is chosen. Nothing is sent anywhere, so it has no use for the queue of uploads. Stet has no part for charts here, so those are plain SVG.

@@ -7,7 +7,7 @@ import ./views/report { PooledReport, Report }
 import ./views/welcome { Welcome }
 
 // These hold for every handler and task on the page.
-claim never uses archive.file except [school.pick, school.finish_early]
+claim never uses archive.add_card except [school.pick, school.finish_early]
 claim before archive.erase_cards() { dialog.confirm returned true }
 claim before archive.remove_cards(_) { dialog.confirm returned true }
 claim before archive.bring_in(_, _) { dialog.confirm returned true }
@@ -17,14 +17,14 @@ claim before archive.count_afresh() {
 }
 
 claim never uses Storage.set except [
-  archive.file,
+  archive.add_card,
   archive.erase_cards,
   archive.remove_cards,
   archive.bring_in,
   archive.remember,
   archive.count,
   archive.count_afresh,
-  archive.save_again,
+  archive.retry_count_and_families,
 ]
 
 task open_each_screen_at_its_top {

@@ -1,181 +1,149 @@
-// What's kept in the browser between visits.
-import json
+// What's kept in the browser between visits: the cards, the count of specimens and the list of
+// families. Each is a record, and is only reached through that, and never through its slot.
 import storage
+import ./record { record }
 import ./rules/backup { Backup }
 import ./rules/card { Card, Gradebook, max_cards, newest_first, read_gradebook }
 import ./rules/merge { Merge }
 import ./rules/recent { Recent }
 import ./rules/seen { Seen }
 import ./rules/specimen { Family, Specimen }
-import ./writer { writer }
 
-// The slots only read. Each has what's really saved, and what couldn't be is kept beside it.
-live saved_gradebook = storage.slot(
+live card_slot = storage.slot(
   "gradebook",
   Gradebook {},
   from_text: read_gradebook,
   on.outside_change: settle_cards(),
 )
 
-live gradebook_writer = writer("gradebook")
+// Unsaved cards are in the order that they were finished.
+live card_record =
+  record("gradebook", @card_slot, List<Card>(), (saved, unsaved) => saved.adding(unsaved))
 
-// This tab's cards that the browser wouldn't take, in the order that they were finished.
-pub var unsaved_cards: List<Card> = []
-pub live gradebook = @saved_gradebook.value.adding(@unsaved_cards)
-pub live cards = newest_first(@gradebook.cards)
-
-// These include any that an unsaved card has pushed off a full list, since they aren't gone yet.
-pub live all_cards = newest_first(@saved_gradebook.value.cards + @unsaved_cards)
-
-live saved_recent = storage.slot("recent", Recent {})
-live recent_writer = writer("recent")
-var unsaved_recent = Recent {}
+live count_slot = storage.slot("seen", Seen())
+live count_record = record("seen", @count_slot, Seen(), Seen.adding)
 
 // A file's families only fill any room that's left, so they wait apart from those that were met.
-var unsaved_offered = Recent {}
-pub live recent = @saved_recent.value.adding(@unsaved_recent, @unsaved_offered)
+data UnsavedFamilies { met: Recent = Recent {}, offered: Recent = Recent {} }
 
-live saved_seen = storage.slot("seen", Seen())
-live seen_writer = writer("seen")
-var unsaved_seen = Seen()
-pub live seen = @saved_seen.value.adding(@unsaved_seen)
+live family_slot = storage.slot("recent", Recent {})
 
-pub live has_lost_track = @saved_recent.is_unreadable or @saved_seen.is_unreadable
+live family_record = record(
+  "recent",
+  @family_slot,
+  UnsavedFamilies {},
+  (saved, unsaved) => saved.adding(unsaved.met, unsaved.offered),
+)
 
-// A tab that's frozen doesn't hear what the others show.
-pub fn catch_up() {
-  @saved_recent.read_again()
-  @saved_seen.read_again()
-}
+// The cards to show the player, saved or not.
+pub live listed_cards = newest_first(@card_record.value.cards)
 
-pub fn read_cards_again() { @saved_gradebook.read_again() }
+// The cards that erasing, a file or a merge has to account for. Beside those that are listed, they
+// include any that an unsaved card has pushed off a full list, since those aren't gone yet.
+pub live held_cards = newest_first(@card_record.saved.cards + @card_record.unsaved)
+
+pub live has_damaged_cards = @card_record.saved.is_damaged
+
+// The cards that an open report can pool.
+pub fn cards_including(open: Card) -> List<Card> { @card_record.value.including(open) }
+
+pub fn is_unsaved(card: Card) -> Bool { @card_record.unsaved.has(card) }
+
+pub fn read_cards_again() { @card_record.read_again() }
 
 // Another tab may have saved one of this tab's cards, from a file, and is then free to remove it.
 fn settle_cards() {
-  saved = @saved_gradebook.value.cards
-  @unsaved_cards.retain(card => not saved.has(card))
+  saved = @card_record.saved.cards
+  @card_record.set_unsaved(@card_record.unsaved.filter(card => not saved.has(card)))
 }
 
-// If the book is saved, the cards that are still unsaved are those in `left_over`.
-fn save_cards(book: Gradebook, left_over: [Card] = []) -> Bool {
-  if not @gradebook_writer.save(json.encode(book)) { return false }
-  @unsaved_cards = left_over.list()
-  read_cards_again()
-  true
-}
-
-pub fn file(card: Card) {
-  read_cards_again()
-  @unsaved_cards.push(card)
-  _ = save_cards(@gradebook)
-}
+pub fn add_card(card: Card) { _ = @card_record.add(unsaved => unsaved.push(card)) }
 
 // Returns false, and removes nothing, if the browser won't save what's left.
 pub fn remove_cards(unwanted: [Card]) -> Bool {
   read_cards_again()
-  var book = copy @saved_gradebook.value
+  var book = copy @card_record.saved
   book.remove(unwanted)
-  waiting = @unsaved_cards.filter(card => not unwanted.has(card))
+  waiting = @card_record.unsaved.filter(card => not unwanted.has(card))
 
   // This may have made room for the unsaved cards, but they mustn't cost any other its place.
-  if book.cards.size + waiting.size <= max_cards and save_cards(book.adding(waiting)) {
+  if book.cards.size + waiting.size <= max_cards and @card_record.save(book.adding(waiting)) {
     return true
   }
 
-  if book.cards != @saved_gradebook.value.cards { return save_cards(book, left_over: waiting) }
-  @unsaved_cards = waiting
+  if book.cards != @card_record.saved.cards and not @card_record.save(book) { return false }
+  @card_record.set_unsaved(waiting)
   true
 }
 
-pub fn erase_cards() {
-  @gradebook_writer.clear()
-  @unsaved_cards = []
-  read_cards_again()
+pub fn erase_cards() { @card_record.clear() }
+
+pub live seen = @count_record.value
+pub live recent = @family_record.value
+pub live has_lost_track = @count_record.is_unreadable or @family_record.is_unreadable
+
+// This is done at every slide, so it leaves out the cards, which are large and no lesson needs.
+pub fn read_count_and_families_again() {
+  @family_record.read_again()
+  @count_record.read_again()
 }
 
-fn save_recent() {
-  @saved_recent.read_again()
-  if not @recent_writer.save(json.encode(@recent)) { return }
-  (@unsaved_recent, @unsaved_offered) = (Recent {}, Recent {})
-  @saved_recent.read_again()
-}
+pub fn remember(family: Family) { _ = @family_record.add(unsaved => unsaved.met.add(family)) }
 
-pub fn remember(family: Family) {
-  @unsaved_recent.add(family)
-  save_recent()
-}
-
-fn save_count() -> Bool {
-  @saved_seen.read_again()
-  if not @seen_writer.save(json.encode(@seen)) { return false }
-  @unsaved_seen = Seen()
-  @saved_seen.read_again()
-  true
-}
+pub fn count(specimen: Specimen) { _ = @count_record.add(unsaved => unsaved.add(specimen)) }
 
 // An empty count keeps its room in storage, so it's only cleared if it can't be saved.
 pub fn count_afresh() {
-  if not @seen_writer.save(json.encode(Seen())) { @seen_writer.clear() }
-  @unsaved_seen = Seen()
-  @saved_seen.read_again()
+  if not @count_record.save(Seen()) { @count_record.clear() }
 }
 
-pub fn count(specimen: Specimen) {
-  @unsaved_seen.add(specimen)
-  _ = save_count()
+pub fn retry_count_and_families() {
+  @count_record.retry()
+  @family_record.retry()
 }
 
-live is_count_unsaved = @unsaved_seen != Seen()
-live is_recent_unsaved = @unsaved_recent != Recent {} or @unsaved_offered != Recent {}
-
-pub fn save_again() {
-  if @is_count_unsaved { _ = save_count() }
-  if @is_recent_unsaved { save_recent() }
-}
-
-// Nothing says when there's room again, and another tab's lessons can only avoid what's saved.
+// Nothing says when there's room again, and another tab's lessons can only avoid what's saved. No
+// lesson depends on the cards, so those wait for the next change to the gradebook.
 task wait_for_room {
-  run while @is_count_unsaved or @is_recent_unsaved
+  run while @count_record.is_waiting or @family_record.is_waiting
 
   loop {
     await sleep(1s)
-    save_again()
+    retry_count_and_families()
   }
 }
 
 // A count that's damaged is left out, so that the next browser knows that specimens may return.
 pub fn backup() -> Backup {
-  catch_up()
+  read_count_and_families_again()
   read_cards_again()
   Backup {
-    seen: if @saved_seen.is_unreadable { none } else { @seen },
+    seen: if @count_record.is_unreadable { none } else { @seen },
     recent: @recent,
-    cards: @all_cards,
+    cards: @held_cards,
   }
 }
 
 pub fn plan_merge(offered: [Card]) -> Merge {
   read_cards_again()
-  Merge(@all_cards, offered)
+  Merge(@held_cards, offered)
 }
 
 pub type Outcome = saved | cards_unsaved | count_unsaved
 
 // The count goes first, so that no card is ever here without it.
 pub fn bring_in(offered: Backup, merge: Merge) -> Outcome {
-  if offered.seen is some(theirs) {
-    @unsaved_seen.add_all(theirs)
-    if not save_count() { return :count_unsaved }
+  if offered.seen is some(theirs) and not @count_record.add(unsaved => unsaved.add_all(theirs)) {
+    return :count_unsaved
   }
 
   are_cards_saved = save_merged(merge)
-  @unsaved_offered.fill_from(offered.recent)
-  save_recent()
+  _ = @family_record.add(unsaved => unsaved.offered.fill_from(offered.recent))
   if are_cards_saved { :saved } else { :cards_unsaved }
 }
 
 fn save_merged(merge: Merge) -> Bool {
   read_cards_again()
-  var book = Gradebook { cards: @all_cards }
-  merge.apply(edit book) and save_cards(book)
+  var book = Gradebook { cards: @held_cards }
+  merge.apply(edit book) and @card_record.save(book)
 }

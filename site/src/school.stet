@@ -32,7 +32,7 @@ pub action begin() {
   skip if running
 
   loop {
-    archive.catch_up()
+    archive.read_count_and_families_again()
     planned = weave(@length, new_seed(), archive.recent)
     if restocked(planned, archive.seen, new_seed()) is some(lesson) {
       @sitting = Sitting(lesson)
@@ -84,7 +84,7 @@ pub fn pick(side: Side) {
 
   // The card is written at once, so that leaving during the last feedback doesn't lose it.
   if card_for(current, Clock.now()) is some(finished) {
-    archive.file(finished)
+    archive.add_card(finished)
     @card = finished
   }
 }
@@ -100,7 +100,7 @@ pub fn finish_early() {
 
   current = @sitting else return
   finished = early_card_for(current, Clock.now()) else return
-  archive.file(finished)
+  archive.add_card(finished)
   @card = finished
   @sitting = none
 }
@@ -152,11 +152,12 @@ fn pass_time() {
 }
 
 fn turn_slide() {
-  archive.catch_up()
+  archive.read_count_and_families_again()
+  (recent, seen) = (archive.recent, archive.seen)
   edit current = @sitting else return
   if current.is_on_last_slide() {
     @sitting = none
-  } else if not current.advance(archive.recent, archive.seen, new_seed()) {
+  } else if not current.advance(recent, seen, new_seed()) {
     return interrupt()
   }
 

@@ -69,7 +69,7 @@ fn offer(contents: Contents) -> Outcome? {
   var question = "Bring in this file?"
   loop {
     merge = archive.plan_merge(contents.readable.cards)
-    detail = forecast(contents, merge, archive.gradebook.is_damaged)
+    detail = forecast(contents, merge, archive.has_damaged_cards)
     if not await dialog.confirm(question, detail: detail, accept: "Bring it in") { return none }
     if archive.plan_merge(contents.readable.cards) == merge {
       return archive.bring_in(contents.readable, merge)

@@ -24,8 +24,8 @@ pub view GradebookScreen() {
     <article class="paper">
       <h1>"Gradebook"</h1>
       <FileButtons/>
-      <Progress cards={archive.cards}/>
-      <CardList cards={archive.cards}/>
+      <Progress cards={archive.listed_cards}/>
+      <CardList cards={archive.listed_cards}/>
     </article>
     <tooltips.Tooltips/>
   </main>

@@ -15,14 +15,14 @@ pub view PastCards() {
       <h2>"Your report cards"</h2>
       <div class="row">
         <button class="chalk small" on.click={school.open_gradebook()}>"Open the gradebook"</button>
-        if archive.gradebook.is_damaged or not archive.cards.is_empty() {
+        if archive.has_damaged_cards or not archive.listed_cards.is_empty() {
           <button class="chalk small" on.click={ask_to_erase()}>"Erase them"</button>
         }
       </div>
     </header>
     <DamageNotice/>
     <div class="cards">
-      for index, card in archive.cards.first_items(shown_count) key index {
+      for index, card in archive.listed_cards.first_items(shown_count) key index {
         <button on.click={school.open_card(card)}>
           <strong>{out_of(tally(card.answers))}</strong>
           <small>{locale.date_time(card.finished_at)}</small>
@@ -30,14 +30,14 @@ pub view PastCards() {
       }
     </div>
     <p class="limit">
-      if archive.cards.is_empty() { "There are none yet. " }
+      if archive.listed_cards.is_empty() { "There are none yet. " }
       "The gradebook keeps the newest {max_cards} cards."
     </p>
   </section>
 }
 
 pub view DamageNotice() {
-  if archive.gradebook.is_damaged {
+  if archive.has_damaged_cards {
     <p class="notice">"Something that was saved couldn't be read, so a card may be missing."</p>
   }
 }
@@ -56,14 +56,14 @@ action ask_to_erase() {
 
   var detail = ""
   loop {
-    counted = archive.all_cards
+    counted = archive.held_cards
     question = erase_question(counted.size)
     if not await dialog.confirm(question, detail: detail, accept: "Erase", is_destructive: true) {
       return
     }
 
     archive.read_cards_again()
-    if archive.all_cards.all(card => counted.has(card)) { return archive.erase_cards() }
+    if archive.held_cards.all(card => counted.has(card)) { return archive.erase_cards() }
     detail = "Another tab has added to your cards."
   }
 }

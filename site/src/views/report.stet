@@ -19,7 +19,7 @@ type Scope = this_lesson | all_lessons
 
 pub view Report(card: Card) {
   var scope = Scope.this_lesson
-  live cards = archive.gradebook.including(card)
+  live cards = archive.cards_including(card)
   live is_pooled = @scope == :all_lessons and @cards.size > 1
   live answers = if @is_pooled { pooled(@cards) } else { card.answers }
 
@@ -28,7 +28,7 @@ pub view Report(card: Card) {
       score={tally(@answers)}
       source={if @is_pooled { "" } else { locale.date_time(card.finished_at) }}
     />
-    if archive.unsaved_cards.has(card) {
+    if archive.is_unsaved(card) {
       <p class="unsaved" role="alert">
         <strong>"This card couldn't be saved. "</strong>
         "The browser's storage may be full. If you make room, it will be saved with your next card. "
