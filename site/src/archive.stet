@@ -3,9 +3,11 @@
 import storage
 import ./record { record }
 import ./rules/backup { Backup }
-import ./rules/card { Card, Gradebook, max_cards, newest_first, read_gradebook }
+import ./rules/card { Card }
+import ./rules/gradebook { Gradebook, max_cards, newest_first }
 import ./rules/merge { Merge }
 import ./rules/recent { Recent }
+import ./rules/salvage { read_gradebook }
 import ./rules/seen { Seen }
 import ./rules/specimen { Family, Specimen }
 

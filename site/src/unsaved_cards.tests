@@ -5,11 +5,12 @@ import test_tabs { BrowserTab, css, open_tab, wait }
 import ./archive { begin_short_lesson }
 import ./rules/backup { Backup }
 import ./rules/cabinet { one_of }
-import ./rules/card { Card, Gradebook }
+import ./rules/card { Card }
+import ./rules/gradebook { Gradebook }
 import ./rules/recent { Recent }
 import ./rules/samples { card_on }
 import ./views/files { choose, saved_by }
-import ./views/gradebook { store_cards }
+import ./views/gradebook as gradebook_screen { store_cards }
 
 with test_tabs
 

@@ -1,7 +1,8 @@
 // The file that carries a player's records from one browser to another.
 import json { Json, RawJson }
-import ./card { Card, braced_parts }
+import ./card { Card }
 import ./recent { Recent }
+import ./salvage { braced_parts }
 import ./seen { Seen }
 import ./shape { has_lesson_shape }
 

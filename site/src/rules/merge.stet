@@ -1,5 +1,6 @@
 // What bringing in a file's cards would do, worked out before the player is asked.
-import ./card { Card, Gradebook, max_cards, newest_first }
+import ./card { Card }
+import ./gradebook { Gradebook, max_cards, newest_first }
 
 // `own` has the player's cards as they were then. Of the cards that are left out for lack of room,
 // `lost_count` are among those.

@@ -1,10 +1,10 @@
 import json
 import test_tabs { BrowserTab, css, open_tab, wait }
 import ../pupil { Pupil }
-import ../rules/card { Gradebook }
+import ../rules/gradebook { Gradebook }
 import ../rules/samples { all_but }
 import ./files { choose, each_card_in, saved_by, says }
-import ./gradebook { open_row, scores_in }
+import ./gradebook as gradebook_screen { open_row, scores_in }
 
 with test_tabs
 

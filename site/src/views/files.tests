@@ -1,11 +1,12 @@
 import test_tabs { BrowserTab, css, open_tab }
 import ../archive { begin_short_lesson }
 import ../rules/backup { Backup }
-import ../rules/card { Card, Gradebook }
+import ../rules/card { Card }
+import ../rules/gradebook { Gradebook }
 import ../rules/recent { Recent }
 import ../rules/samples { all_but, card_on, families_of }
 import ../rules/seen { Seen }
-import ./gradebook { days_in, gradebook_with, open_row, scores_in }
+import ./gradebook as gradebook_screen { days_in, gradebook_with, open_row, scores_in }
 
 with test_tabs
 

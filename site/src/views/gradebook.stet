@@ -6,7 +6,8 @@ import extra/data_table { Query }
 import widgets/dialog
 import widgets/tooltips
 import ../archive
-import ../rules/card { Card, max_cards }
+import ../rules/card { Card }
+import ../rules/gradebook { max_cards }
 import ../rules/tally { tally }
 import ../school
 import ../words/verdicts { out_of, trend_summary }

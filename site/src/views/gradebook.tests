@@ -1,6 +1,6 @@
 import test_tabs { BrowserTab, css, open_tab }
 import ../pupil { attributes_in }
-import ../rules/card { Gradebook }
+import ../rules/gradebook { Gradebook }
 import ../rules/samples { card_on }
 
 with test_tabs

@@ -2,7 +2,7 @@
 import locale
 import widgets/dialog
 import ../archive
-import ../rules/card { max_cards }
+import ../rules/gradebook { max_cards }
 import ../rules/tally { tally }
 import ../school
 import ../words/verdicts { out_of }

@@ -3,7 +3,8 @@ import locale
 import widgets/tabs
 import widgets/tooltips
 import ../archive
-import ../rules/card { Card, pooled }
+import ../rules/card { Card }
+import ../rules/pool { pooled }
 import ../rules/sitting { Answer }
 import ../rules/tally { Tally, tally }
 import ../school

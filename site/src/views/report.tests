@@ -1,7 +1,7 @@
 import json
 import test_tabs { BrowserTab, css, open_tab }
 import ../pupil { Pupil, Sight, attribute_of, attributes_in, begin, difference, look_at }
-import ../rules/card { Gradebook }
+import ../rules/gradebook { Gradebook }
 import ../rules/question { Band, Question }
 import ../rules/samples { card_on, marked }
 import ../rules/specimen { Feature, Form, Specimen, all_families }

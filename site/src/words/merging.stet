@@ -1,6 +1,6 @@
 // What the player is told before a file is brought in.
 import ../rules/backup { Contents }
-import ../rules/card { max_cards }
+import ../rules/gradebook { max_cards }
 import ../rules/merge { Merge }
 
 // `is_damaged` says that some of the cards that are saved here couldn't be read.

@@ -1,8 +1,9 @@
 // The sentences of a report card, and of the gradebook.
-import ../rules/card { Card, halves_of, pooled }
+import ../rules/card { Card }
 import ../rules/findings {
   Reading, clearly_first, curve, fades_in, first_to_fade, has_clearly_faded, third_of,
 }
+import ../rules/pool { halves_of, pooled }
 import ../rules/question { Band }
 import ../rules/sitting { Answer }
 import ../rules/specimen { Feature }
