@@ -146,6 +146,6 @@ pub fn bring_in(offered: Backup, merge: Merge) -> Outcome {
 
 fn save_merged(merge: Merge) -> Bool {
   read_cards_again()
-  var book = Gradebook { cards: @held_cards }
-  merge.apply(edit book) and @card_record.save(book)
+  cards = merge.applied_to(@held_cards) else return false
+  @card_record.save(Gradebook { cards })
 }

@@ -5,7 +5,8 @@ import ./card { Card }
 // A card takes up to 9 KB, and a browser gives a site about 5 MB.
 pub const max_cards = 50
 
-// `is_damaged` says that some of what was saved couldn't be read.
+// `is_damaged` says that some of what was saved couldn't be read. It isn't saved itself, so it ends
+// when the cards are next saved and read back.
 pub data Gradebook { cards: List<Card> = [], is_damaged: Bool = false }
 pub Gradebook is Json { skip is_damaged }
 
@@ -24,19 +25,14 @@ pub fn newest_first(cards: [Card]) -> List<Card> {
   distinct.sorted_by(card => -card.finished_at.micros())
 }
 
-// The new card stays even if the others are all dated later, as they may be by another clock.
-pub fn Gradebook.add(edit self, card: Card) {
-  claim @cards == [card] + newest_first(old @cards).first_items(49)
-  claim not @is_damaged
-
-  @is_damaged = false
-  @cards = newest_first(@cards)
-  @cards.insert(0, card)
-  @cards.truncate(max_cards)
-}
-
 // The gradebook as it would be with these cards saved too. The last of them was finished last.
 pub fn Gradebook.adding(self, unsaved: [Card]) -> Gradebook {
+  // The latest card stays even if the others are all dated later, as they may be by another clock.
+  claim if unsaved.last() is some(latest) {
+    result.cards
+      == [latest] + newest_first((@cards + unsaved).filter(card => card != latest)).first_items(49)
+  }
+
   // Saving late brings back no card that another tab has removed.
   claim every card in result.cards { @cards.has(card) or unsaved.has(card) }
 
@@ -52,9 +48,10 @@ pub fn Gradebook.adding(self, unsaved: [Card]) -> Gradebook {
   claim result.is_damaged == @is_damaged
 
   latest = unsaved.last() else return self
-  var book = Gradebook { cards: (@cards + unsaved).filter(card => card != latest) }
-  book.add(latest)
-  Gradebook { ..book, is_damaged: @is_damaged }
+  var cards = newest_first((@cards + unsaved).filter(card => card != latest))
+  cards.insert(0, latest)
+  cards.truncate(max_cards)
+  Gradebook { cards, is_damaged: @is_damaged }
 }
 
 pub fn Gradebook.remove(edit self, unwanted: [Card]) {
@@ -62,9 +59,8 @@ pub fn Gradebook.remove(edit self, unwanted: [Card]) {
     @cards.has(card) == ((old @cards).has(card) and not unwanted.has(card))
   }
 
-  claim not @is_damaged
+  claim @is_damaged == old @is_damaged
 
-  @is_damaged = false
   @cards.retain(card => not unwanted.has(card))
 }
 

@@ -4,7 +4,7 @@ test "a full gradebook drops its oldest card" {
   start = Clock.now()
   var book = Gradebook {}
   for minute in 0..=50 {
-    book.add(Card { finished_at: start + 1m * minute, answers: [] })
+    book = book.adding([Card { finished_at: start + 1m * minute, answers: [] }])
   }
 
   expect book.cards.size == 50
@@ -15,8 +15,7 @@ test "a new card is kept though 50 are dated later, and the oldest of those goes
   now = Clock.now()
   later =
     List.filled_by(50, at => Card { finished_at: now + 24h * (1 + (at + 7) % 50), answers: [] })
-  var book = Gradebook { cards: later }
-  book.add(Card { finished_at: now, answers: [] })
+  book = Gradebook { cards: later }.adding([Card { finished_at: now, answers: [] }])
   expect newest_first(book.cards).map(card => card.finished_at)
     == List.filled_by(49, at => now + 24h * (50 - at)) + [now]
 }

@@ -1,6 +1,6 @@
 // What bringing in a file's cards would do, worked out before the player is asked.
 import ./card { Card }
-import ./gradebook { Gradebook, max_cards, newest_first }
+import ./gradebook { max_cards, newest_first }
 
 // `own` has the player's cards as they were then. Of the cards that are left out for lack of room,
 // `lost_count` are among those.
@@ -49,17 +49,16 @@ pub fn Merge.new(here: [Card], offered: [Card]) -> Merge {
   }
 }
 
-// Returns false, and changes nothing, if the cards aren't those that the merge was worked out from.
-pub fn Merge.apply(self, edit book: Gradebook) -> Bool {
-  claim result == (newest_first(old book.cards) == @own)
-  claim if result { book.cards == @kept } else { book == old book }
+// The cards to save in place of `here`. This is none if those aren't the cards that the merge was
+// worked out from.
+pub fn Merge.applied_to(self, here: [Card]) -> List<Card>? {
+  claim (result is not none) == (newest_first(here) == @own)
+  claim if result is some(cards) { cards == @kept }
 
   // It costs the player just as many cards as they were told, whatever has happened since.
-  claim if result {
-    newest_first(old book.cards).count(card => not book.cards.has(card)) == @lost_count
+  claim if result is some(cards) {
+    newest_first(here).count(card => not cards.has(card)) == @lost_count
   }
 
-  if newest_first(book.cards) != @own { return false }
-  book = Gradebook { cards: @kept }
-  true
+  if newest_first(here) == @own { @kept } else { none }
 }

@@ -41,8 +41,7 @@ test "in a tie for the last place, the player's own card stays" {
 }
 
 test "a merge isn't applied to cards that have changed since it was worked out" {
-  var book = Gradebook { cards: [card_of(1, true)] }
-  merge = Merge(book.cards, [card_of(2, true)])
-  book.add(card_of(3, true))
-  expect not merge.apply(edit book) and book.cards == [card_of(3, true), card_of(1, true)]
+  merge = Merge([card_of(1, true)], [card_of(2, true)])
+  expect merge.applied_to([card_of(1, true)]) == some([card_of(2, true), card_of(1, true)])
+  expect merge.applied_to([card_of(3, true), card_of(1, true)]) is none
 }
