@@ -1,6 +1,7 @@
 import widgets/dialog
 import ./archive
 import ./school
+import ./screen
 import ./views/classroom { Classroom }
 import ./views/gradebook { GradebookScreen }
 import ./views/report { PooledReport, Report }
@@ -28,7 +29,7 @@ claim never uses Storage.set except [
 ]
 
 task open_each_screen_at_its_top {
-  restart on school.sitting is none, school.card is none, school.place
+  restart on school.sitting is none, screen.opened_card is none, screen.place
 
   Window.scroll("html", 0, 0)
 }
@@ -36,10 +37,10 @@ task open_each_screen_at_its_top {
 view Page() {
   if school.sitting is some(sitting) {
     <Classroom sitting={sitting}/>
-  } else if school.card is some(card) {
+  } else if screen.opened_card is some(card) {
     <Report card={card}/>
   } else {
-    match school.place {
+    match screen.place {
       :start => <Welcome/>
       :gradebook => <GradebookScreen/>
       :pool(cards) => <PooledReport cards={cards}/>

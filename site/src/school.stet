@@ -1,12 +1,13 @@
-// The page's state: the lesson that's under way, and the clock that turns its slides.
+// The lesson that's under way, and the clock that turns its slides.
 import router
 import widgets/dialog
 import ./archive
 import ./rules/cabinet { restocked }
-import ./rules/card { Card, card_for, early_card_for }
+import ./rules/card { card_for, early_card_for }
 import ./rules/question { Side }
 import ./rules/scheduler { Length, weave }
 import ./rules/sitting { Sitting }
+import ./screen
 
 const study_time = 3s
 const feedback_time = 2s
@@ -14,13 +15,8 @@ const feedback_time = 2s
 // Time is counted in ticks, so that a pause adds less than one to a slide's time, and takes none.
 const tick = 100ms
 
-// Where the player is when no lesson or card is open.
-pub type Place = start | gradebook | pool(List<Card>)
-
 pub var length = Length.standard
 pub var sitting: Sitting? = none
-pub var card: Card? = none
-pub var place = Place.start
 pub var is_paused = false
 var time_on_slide = 0s
 
@@ -36,8 +32,8 @@ pub action begin() {
     planned = weave(@length, new_seed(), archive.recent)
     if restocked(planned, archive.seen, new_seed()) is some(lesson) {
       @sitting = Sitting(lesson)
-      @card = none
-      @place = :start
+      screen.close_card()
+      screen.open_start()
       @is_paused = false
       return start_slide()
     }
@@ -73,7 +69,7 @@ fn start_slide() {
 
 pub fn pick(side: Side) {
   // Only the last answer makes a card, and only the first time that it's given.
-  claim if @card != old @card {
+  claim if screen.opened_card != old screen.opened_card {
     old @sitting is some(asked) and asked.awaits_answer() and asked.is_on_last_slide()
   }
 
@@ -82,18 +78,19 @@ pub fn pick(side: Side) {
 
   current.pick(side)
 
-  // The card is written at once, so that leaving during the last feedback doesn't lose it.
+  // The card is written at once, so that leaving during the last feedback doesn't lose it. Its
+  // report waits behind the lesson until that ends.
   if card_for(current, Clock.now()) is some(finished) {
     archive.add_card(finished)
-    @card = finished
+    screen.open_card(finished)
   }
 }
 
 pub fn finish_early() {
   // The lesson ends as its card is made, so it can't get another.
-  claim @card == old @card or @sitting is none
-  claim if @card != old @card {
-    @card is some(made)
+  claim screen.opened_card == old screen.opened_card or @sitting is none
+  claim if screen.opened_card != old screen.opened_card {
+    screen.opened_card is some(made)
       and old @sitting is some(ended)
       and early_card_for(ended, made.finished_at) == made
   }
@@ -101,19 +98,9 @@ pub fn finish_early() {
   current = @sitting else return
   finished = early_card_for(current, Clock.now()) else return
   archive.add_card(finished)
-  @card = finished
+  screen.open_card(finished)
   @sitting = none
 }
-
-pub fn open_card(chosen: Card) { @card = chosen }
-
-pub fn close_card() { @card = none }
-
-pub fn open_gradebook() { @place = :gradebook }
-
-pub fn close_gradebook() { @place = :start }
-
-pub fn open_pool(cards: List<Card>) { @place = :pool(cards) }
 
 pub fn pause() { @is_paused = true }
 
@@ -121,9 +108,12 @@ pub fn resume() { @is_paused = false }
 
 pub fn leave() { @sitting = none }
 
-// Answers aren't saved until there's a card, and Back is only an Alt away from the left arrow.
+// Answers aren't saved until the last one is given, and Back is only an Alt away from the left
+// arrow.
 task ask_before_losing_answers {
-  run while @card is none and @sitting is some(current) and not current.answers.is_empty()
+  run while @sitting is some(current)
+    and not current.answers.is_empty()
+    and not current.has_last_answer()
 
   await router.ask_before_leaving("If you leave, this lesson gets no report card.")
 }

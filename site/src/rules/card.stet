@@ -19,7 +19,7 @@ pub fn card_for(sitting: Sitting, now: Moment) -> Card? {
       }
   }
 
-  if not sitting.is_on_last_slide() or sitting.awaits_answer() { return none }
+  if not sitting.has_last_answer() { return none }
   Card { finished_at: now, answers: sitting.answers }
 }
 

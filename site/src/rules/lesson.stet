@@ -64,7 +64,7 @@ spec fn is_even(slides: [Slide]) -> Bool {
   }
 }
 
-spec fn takes_features_in_turn(slides: [Slide], band: Band) -> Bool {
+pub spec fn takes_features_in_turn(slides: [Slide], band: Band) -> Bool {
   every feature: Feature {
     every other: Feature {
       slides.count(slide => slide.asks_about(band, feature))
@@ -96,9 +96,7 @@ pub type Lesson { pub readonly slides: List<Slide>, pub readonly met_before: Lis
   }
   // At no point is one band of gaps more than one question ahead of another.
   claim every end in 0..=@slides.size { is_even(@slides[..end]) }
-  // Within a band, no feature is more than one question ahead of another.
-  claim every band: Band { takes_features_in_turn(@slides, band) }
-  // That's so at every earlier point too, where the lesson may be finished early.
+  // Nor, within a band, is one feature, so a lesson that's finished early is balanced too.
   claim every end in 0..=@slides.size {
     every band: Band { takes_features_in_turn(@slides[..end], band) }
   }

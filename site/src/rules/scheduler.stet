@@ -5,7 +5,7 @@
 // and then as many more as it takes for an untested one to be the right distance back.
 import random { Rng }
 import ./cabinet { next_specimen, one_of }
-import ./lesson { Lesson, counts_add_up }
+import ./lesson { Lesson, counts_add_up, takes_features_in_turn }
 import ./question { Band, Gap, Side, band_of }
 import ./recent { Recent }
 import ./specimen { Feature }
@@ -45,6 +45,8 @@ pub fn weave(length: Length, seed: Int, recent: Recent) -> Lesson {
     add_round(edit lesson, order, edit rng)
   }
 
+  // The features take turns at every point of a lesson, and that includes its end.
+  prove every band: Band { takes_features_in_turn(lesson.slides, band) }
   proof counts_add_up(lesson)
   lesson
 }

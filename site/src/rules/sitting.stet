@@ -138,6 +138,9 @@ pub fn Sitting.pick(edit self, side: Side) {
 
 pub fn Sitting.is_on_last_slide(self) -> Bool { @position == @lesson.slides.size - 1 }
 
+// From then on the lesson has its card, though the last feedback is still to be shown.
+pub fn Sitting.has_last_answer(self) -> Bool { @is_on_last_slide() and not @awaits_answer() }
+
 // Slides are never skipped or repeated, since that would make a recorded gap untrue.
 // Returns false, and stays where it is, if another tab has used up all that could come next.
 pub fn Sitting.advance(edit self, recent: Recent, seen: Seen, seed: Int) -> Bool {

@@ -65,16 +65,16 @@ view CurrentSlide(sitting: Sitting) {
 
 view PauseNotice(sitting: Sitting) {
   <h2>"The lesson is paused"</h2>
-  if school.card is none {
+  if sitting.has_last_answer() {
+    <p>"That was the last question, and your report card is ready."</p>
+  } else {
     <p>"Your forgetting isn't, so don't be long. If you leave, this lesson gets no report card."</p>
     <p id="early-offer">{early_offer(sitting)}</p>
-  } else {
-    <p>"That was the last question, and your report card is ready."</p>
   }
   <shortcuts.Sheet class="wide-only" commands={commands}/>
   <footer>
     <button on.click={school.leave()}>"Leave the lesson"</button>
-    if school.card is none {
+    if not sitting.has_last_answer() {
       <button
         aria-describedby="early-offer"
         disabled={early_card_size(sitting) == 0}

@@ -9,7 +9,7 @@ import ../archive
 import ../rules/card { Card }
 import ../rules/gradebook { max_cards }
 import ../rules/tally { tally }
-import ../school
+import ../screen
 import ../words/verdicts { out_of, trend_summary }
 import ./chart { Trend, card_label }
 import ./files { FileButtons }
@@ -19,7 +19,7 @@ import ./section { Figures, Footnote, Section }
 pub view GradebookScreen() {
   <main class="gradebook" tabindex="-1" autofocus>
     <nav>
-      <button class="chalk" on.click={school.close_gradebook()}>"Back to the start"</button>
+      <button class="chalk" on.click={screen.open_start()}>"Back to the start"</button>
     </nav>
     <DamageNotice/>
     <article class="paper">
@@ -95,7 +95,7 @@ view CardList(cards: List<Card>) {
     id="cards"
   >
     <div class="row ticked">
-      <button class="primary" disabled={@ticked.size < 2} on.click={school.open_pool(@ticked)}>
+      <button class="primary" disabled={@ticked.size < 2} on.click={screen.open_pool(@ticked)}>
         "Pool these"
       </button>
       <button disabled={@ticked.is_empty()} on.click={ask_to_remove(@ticked)}>
@@ -118,7 +118,7 @@ view CardList(cards: List<Card>) {
       view cell(line, field) {
         card = cards.get(line.index) else return
         match field {
-          "finished" => <button class="link" on.click={school.open_card(card)}>
+          "finished" => <button class="link" on.click={screen.open_card(card)}>
             {line.finished}
           </button>
           else => "{@table.cell_text(line, field)}"

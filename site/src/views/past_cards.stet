@@ -4,7 +4,7 @@ import widgets/dialog
 import ../archive
 import ../rules/gradebook { max_cards }
 import ../rules/tally { tally }
-import ../school
+import ../screen
 import ../words/verdicts { out_of }
 
 const shown_count = 6
@@ -14,7 +14,7 @@ pub view PastCards() {
     <header>
       <h2>"Your report cards"</h2>
       <div class="row">
-        <button class="chalk small" on.click={school.open_gradebook()}>"Open the gradebook"</button>
+        <button class="chalk small" on.click={screen.open_gradebook()}>"Open the gradebook"</button>
         if archive.has_damaged_cards or not archive.listed_cards.is_empty() {
           <button class="chalk small" on.click={ask_to_erase()}>"Erase them"</button>
         }
@@ -23,7 +23,7 @@ pub view PastCards() {
     <DamageNotice/>
     <div class="cards">
       for index, card in archive.listed_cards.first_items(shown_count) key index {
-        <button on.click={school.open_card(card)}>
+        <button on.click={screen.open_card(card)}>
           <strong>{out_of(tally(card.answers))}</strong>
           <small>{locale.date_time(card.finished_at)}</small>
         </button>

@@ -8,6 +8,7 @@ import ../rules/pool { pooled }
 import ../rules/sitting { Answer }
 import ../rules/tally { Tally, tally }
 import ../school
+import ../screen
 import ../words/verdicts { comment, curve_summary, out_of }
 import ./chart { ForgettingCurve, figures_of }
 import ./fading { Fading }
@@ -24,7 +25,7 @@ pub view Report(card: Card) {
   live is_pooled = @scope == :all_lessons and @cards.size > 1
   live answers = if @is_pooled { pooled(@cards) } else { card.answers }
 
-  <Frame on.back={school.close_card()}>
+  <Frame on.back={screen.close_card()}>
     <Heading
       score={tally(@answers)}
       source={if @is_pooled { "" } else { locale.date_time(card.finished_at) }}
@@ -59,7 +60,7 @@ pub view Report(card: Card) {
 pub view PooledReport(cards: List<Card>) {
   live answers = pooled(cards)
 
-  <Frame on.back={school.open_gradebook()}>
+  <Frame on.back={screen.open_gradebook()}>
     <Heading score={tally(@answers)} source="Pooled from {cards.size} lessons"/>
     <Findings answers={@answers} is_pooled={true}/>
   </Frame>
@@ -69,7 +70,7 @@ view Frame(children: view(), on.back) {
   <main class="report" tabindex="-1" autofocus>
     <nav>
       <button class="chalk" on.click={on.back()}>
-        if school.place is :start { "Back to the start" } else { "Back to the gradebook" }
+        if screen.place is :start { "Back to the start" } else { "Back to the gradebook" }
       </button>
       <button class="gold" on.click={school.begin()}>"Take another lesson"</button>
     </nav>
