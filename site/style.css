@@ -41,7 +41,16 @@ button.gold { min-height: 3.1rem; padding-inline: 1.5rem; border: 0; background:
 button.gold:hover { background: #f5cd6b; }
 button:is(.chalk, .gold):focus-visible { outline-color: var(--chalk); }
 
+/* A report and the gradebook are each a sheet of paper, below a row of buttons. */
+.desk { max-width: 62rem; margin-inline: auto; padding: 1rem clamp(0.5rem, 3vw, 2rem) 3rem; }
+.desk > nav { display: flex; flex-wrap: wrap; justify-content: space-between; gap: 0.5rem; margin-bottom: 1rem; }
+.desk > nav button:is(.chalk, .gold) { min-height: 2.5rem; padding-inline: min(1rem, 3vw); font-size: min(1rem, 4.6vw); }
+
 .paper { --background: var(--paper); --border: var(--rule); padding: clamp(1rem, 4vw, 2.5rem); border-radius: 6px; background: var(--paper); color: var(--ink); box-shadow: var(--lift); }
+.paper h1 { font-size: clamp(1.8rem, 5vw, 2.6rem); font-weight: normal; }
+.paper tr { --row-background: var(--paper); }
+.paper tbody tr:hover { --row-background: #f3ead2; }
+.paper th { background: var(--paper); }
 
 .notice { margin: 0 0 0.75rem; padding-inline-start: 0.75rem; border-inline-start: 3px solid var(--gold); color: var(--gold); }
 

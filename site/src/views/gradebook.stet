@@ -17,7 +17,7 @@ import ./past_cards { DamageNotice }
 import ./section { Figures, Footnote, Section }
 
 pub view GradebookScreen() {
-  <main class="gradebook" tabindex="-1" autofocus>
+  <main class="desk gradebook" tabindex="-1" autofocus>
     <nav>
       <button class="chalk" on.click={screen.open_start()}>"Back to the start"</button>
     </nav>

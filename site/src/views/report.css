@@ -1,10 +1,5 @@
-.report { max-width: 62rem; margin-inline: auto; padding: 1rem clamp(0.5rem, 3vw, 2rem) 3rem; }
-
-nav { display: flex; flex-wrap: wrap; justify-content: space-between; gap: 0.5rem; margin-bottom: 1rem; }
-nav button:is(.chalk, .gold) { min-height: 2.5rem; padding-inline: min(1rem, 3vw); font-size: min(1rem, 4.6vw); }
-
 header { display: grid; grid-template-columns: 5.5rem 1fr auto; align-items: center; gap: 1rem; }
-h1 { margin: 0; font-size: clamp(1.8rem, 5vw, 2.6rem); font-weight: normal; }
+h1 { margin: 0; }
 /* An empty line keeps its height, so that the tabs stay put when one is chosen. */
 .source { min-height: 1lh; margin: 0; }
 .comment { margin: 0; color: var(--ink-soft); font-style: italic; line-height: 1.3; }

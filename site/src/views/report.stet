@@ -67,7 +67,7 @@ pub view PooledReport(cards: List<Card>) {
 }
 
 view Frame(children: view(), on.back) {
-  <main class="report" tabindex="-1" autofocus>
+  <main class="desk report" tabindex="-1" autofocus>
     <nav>
       <button class="chalk" on.click={on.back()}>
         if screen.place is :start { "Back to the start" } else { "Back to the gradebook" }

@@ -6,9 +6,6 @@
 .mark { color: var(--right); }
 .missed { color: var(--wrong); }
 
-.questions :global(tr) { --row-background: var(--paper); }
-.questions :global(tbody tr:hover) { --row-background: #f3ead2; }
-.questions :global(th) { background: var(--paper); }
 .pages { margin-top: 0.75rem; }
 
 /* On a screen this narrow, whatever the size of its text, the table makes a card of each row. The two
