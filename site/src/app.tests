@@ -1,11 +1,11 @@
 import test_tabs { css, open_tab, wait }
-import ./pupil { Pupil, begin, look_at }
+import ./testing/pupil { begin_lesson, look_at }
 
 with test_tabs
 
 test "every pair in a lesson is an untested specimen and a cousin that was never shown" {
   set_time_limit(120s)
-  var pupil = begin()
+  var pupil = begin_lesson(open_tab("/"))
   pupil.sit(24, (_, _) => true)
   expect pupil.tab.count(css(".stage")) == 0
   for round in pupil.notes.chunks(4) {
@@ -15,7 +15,7 @@ test "every pair in a lesson is an untested specimen and a cousin that was never
 }
 
 test "a specimen stays for three seconds, and a question until it's answered" {
-  tab = begin().tab
+  tab = begin_lesson(open_tab("/")).tab
   wait(2900ms)
   expect tab.is_visible("Slide 1")
   wait(100ms)
@@ -27,7 +27,7 @@ test "a specimen stays for three seconds, and a question until it's answered" {
 }
 
 test "a wrong pick is marked, and can't be taken back" {
-  var pupil = begin()
+  var pupil = begin_lesson(open_tab("/"))
   tab = pupil.tab
   pupil.answer((_, _) => false)
   tab.fire_event(css(".choice.original"), "click")
@@ -38,7 +38,7 @@ test "a wrong pick is marked, and can't be taken back" {
 }
 
 test "the teacher's feedback gives the gap that the pupil counted" {
-  var pupil = begin()
+  var pupil = begin_lesson(open_tab("/"))
   for number in 0..8 {
     pupil.answer((gap, _) => gap < 6)
     note = pupil.notes[number]
@@ -53,8 +53,7 @@ test "the teacher's feedback gives the gap that the pupil counted" {
 test "the teacher's aside changes every six slides, and the first is back on slides 67 to 72" {
   set_time_limit(120s)
   tab = open_tab("/")
-  tab.click(css("strong", text: "36 questions"))
-  tab.click("Begin the lesson")
+  begin_lesson(tab, questions: 36)
   var asides = Map<Int, Text>()
   for slide in 1..=72 {
     expect tab.is_visible("Slide {slide}")
@@ -75,7 +74,7 @@ test "the teacher's aside changes every six slides, and the first is back on sli
 }
 
 test "the arrow keys answer, but not during study, in a pause or when they're held down" {
-  var pupil = begin()
+  var pupil = begin_lesson(open_tab("/"))
   tab = pupil.tab
   tab.key_down("left")
   pupil.study_until_asked()
@@ -96,7 +95,7 @@ test "the arrow keys answer, but not during study, in a pause or when they're he
 }
 
 test "a pause hides the specimen, and gives it no more time and no less" {
-  tab = begin().tab
+  tab = begin_lesson(open_tab("/")).tab
   wait(2s)
   tab.click("Pause")
   wait(1h)
@@ -109,7 +108,7 @@ test "a pause hides the specimen, and gives it no more time and no less" {
 }
 
 test "a pause hides a question too, and its feedback stays for two seconds in all" {
-  var pupil = begin()
+  var pupil = begin_lesson(open_tab("/"))
   tab = pupil.tab
   pupil.study_until_asked()
   asked = tab.screen()
@@ -131,7 +130,7 @@ test "a pause hides a question too, and its feedback stays for two seconds in al
 }
 
 test "no slides go by while the tab is hidden" {
-  tab = begin().tab
+  tab = begin_lesson(open_tab("/")).tab
   tab.hide()
   wait(1m)
   tab.show()
@@ -140,7 +139,7 @@ test "no slides go by while the tab is hidden" {
 }
 
 test "a lesson that's left is dropped, and the next one starts afresh" {
-  var pupil = begin()
+  var pupil = begin_lesson(open_tab("/"))
   tab = pupil.tab
   pupil.answer((_, _) => true)
   wait(1s)
@@ -155,14 +154,13 @@ test "a lesson that's left is dropped, and the next one starts afresh" {
 test "a lesson has as many questions as were chosen" {
   questions = each(12, 36)
   tab = open_tab("/")
-  tab.click(css("strong", text: "{questions} questions"))
-  tab.click("Begin the lesson")
+  begin_lesson(tab, questions: questions)
   expect tab.name_of(css(".pips")) == "0 of {questions} questions answered"
 }
 
 test "a pair is painted differently just when it differs in color" {
   set_time_limit(120s)
-  var pupil = begin()
+  var pupil = begin_lesson(open_tab("/"))
   for number in 0..12 {
     pupil.answer((_, _) => true)
     paints = ["left", "right"].map(side => pupil.tab.attribute(css(".{side} .picture"), "style"))
@@ -174,8 +172,7 @@ test "a pair is painted differently just when it differs in color" {
 test "two new players get different specimens, and their questions at different times" {
   set_time_limit(120s)
   lessons = ["first", "second"].map(browser => {
-    var pupil = Pupil { tab: open_tab("/", browser: browser) }
-    pupil.tab.click("Begin the lesson")
+    var pupil = begin_lesson(open_tab("/", browser: browser))
     pupil.sit(6, (_, _) => true)
     pupil.tab.close()
     (pupil.slides[0], pupil.notes.map(note => note.slide))

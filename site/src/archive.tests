@@ -1,51 +1,18 @@
 import json
 import random
-import test_tabs { BrowserTab, css, open_tab, wait }
-import ./pupil { Pupil, attributes_in, begin }
+import test_tabs { css, open_tab, wait }
 import ./rules/cabinet { one_of }
-import ./rules/samples { families_of, marked }
-import ./rules/scheduler { weave }
-import ./rules/sitting { Answer }
-import ./rules/specimen { Feature, members_of, on_display }
+import ./rules/samples { card_marked, card_on, families_of, run_of_cards }
+import ./rules/specimen { members_of, on_display }
+import ./testing/pupil { Pupil, begin_lesson }
+import ./testing/steps { attributes_in, has_no_cards, says_unreadable }
+import ./testing/stored {
+  gradebook_text, store_cards, stored_cards, stored_count, stored_families, tab_with_an_old_card,
+  tab_with_two_cards,
+}
 import ./words/names { describe }
 
 with test_tabs
-
-fn card_of(marks: Str) -> Card {
-  answers = Feature.all.flat_map(feature => marked(feature, [0, 3, 9, 20], marks))
-  Card {
-    finished_at: Clock.now(),
-    answers: List.filled_by(12, at => Answer { ..answers[at], position: 30 + at }),
-  }
-}
-
-fn tab_with_two_cards() -> BrowserTab {
-  tab = open_tab("/")
-  tab.store(:local, "gradebook", json.encode(Gradebook {
-    cards: [card_of("yyyn"), card_of("ynnn")],
-  }))
-
-  tab
-}
-
-// The card is from so long ago that its families are no longer on the list.
-pub fn tab_with_an_old_card() -> BrowserTab {
-  var answers = List<Answer>()
-  for position, slide in weave(:long, 0, Recent {}).slides {
-    if slide is :quiz(question) { answers.push(Answer { position, question, picked: :left }) }
-  }
-
-  tab = open_tab("/")
-  card = Card { finished_at: Clock.now(), answers }
-  tab.store(:local, "gradebook", json.encode(Gradebook { cards: [card] }))
-  tab
-}
-
-pub fn begin_short_lesson(tab: BrowserTab) -> Pupil {
-  tab.click(css("strong", text: "12 questions"))
-  tab.click("Begin the lesson")
-  Pupil { tab }
-}
 
 test "an earlier card can be opened, alone or pooled with the others" {
   tab = tab_with_two_cards()
@@ -63,17 +30,11 @@ test "an earlier card can be opened, alone or pooled with the others" {
 test "an open card still counts once, after another tab has erased it" {
   tab = tab_with_two_cards()
   tab.click(css("strong", text: "3 of 12"))
-  tab.store(:local, "gradebook", json.encode(Gradebook { cards: [card_of("yyyy")] }))
+  store_cards(tab, [card_marked("yyyy")])
   tab.click("All 2 lessons")
   expect tab.texts(css(".score strong")) == ["15 of 24"]
   tab.click("Back to the start")
   expect tab.texts(css(".past strong")) == ["12 of 12"]
-}
-
-fn has_no_cards(tab: BrowserTab) -> Bool {
-  tab.count(css(".past strong")) == 0
-    and tab.has_text(css(".past"), "There are none yet.")
-    and not tab.is_visible("Erase them")
 }
 
 test "cards are only erased once that's confirmed" {
@@ -87,20 +48,13 @@ test "cards are only erased once that's confirmed" {
   expect has_no_cards(tab)
 }
 
-fn gradebook_of(count: Int) -> Text {
-  card = card_of("yyyn")
-  json.encode(Gradebook {
-    cards: List.filled_by(count, day => Card { ..card, finished_at: card.finished_at - 24h * day }),
-  })
-}
-
 test "the question says how many cards will be erased, and not just the six that are shown" {
   (saved, question) = each(
-    (gradebook_of(14), "Erase all 14 of your report cards?"),
-    (gradebook_of(50), "Erase all 50 of your report cards?"),
-    (gradebook_of(1), "Erase your 1 report card?"),
+    (gradebook_text(run_of_cards(14)), "Erase all 14 of your report cards?"),
+    (gradebook_text(run_of_cards(50)), "Erase all 50 of your report cards?"),
+    (gradebook_text(run_of_cards(1)), "Erase your 1 report card?"),
     (
-      gradebook_of(1).replace("finished_at", "x"),
+      gradebook_text(run_of_cards(1)).replace("finished_at", "x"),
       "Erase what couldn't be read of your report cards?",
     ),
   )
@@ -116,22 +70,20 @@ test "the question says how many cards will be erased, and not just the six that
 test "no more cards are erased than the question said, even if another tab has added one" {
   tab = tab_with_two_cards()
   tab.click("Erase them")
-  three = gradebook_of(3)
-  tab.store(:local, "gradebook", three, is_heard: each(true, false))
+  three = stored_cards(tab) + [card_on(1, 7, 12)]
+  store_cards(tab, three, is_heard: each(true, false))
   tab.click("Erase")
   expect tab.is_visible("Erase all 3 of your report cards?")
     and tab.has_text(css("dialog"), "Another tab")
-  expect tab.stored(:local, "gradebook") == three
+  expect tab.stored(:local, "gradebook") == gradebook_text(three)
   tab.click("Erase")
   expect has_no_cards(tab)
 }
 
-fn says_unreadable(tab: BrowserTab) -> Bool { tab.has_text(css("main"), "couldn't be read") }
-
 test "a card with a gap of 99 is left out, with a notice, and the others are kept" {
   set_time_limit(120s)
   tab = open_tab("/")
-  saved = json.encode(Gradebook { cards: ["yyyn", "yynn", "ynnn"].map(card_of) })
+  saved = gradebook_text(["yyyn", "yynn", "ynnn"].map(card_marked))
   at = saved.find_bytes(`"gap":20,"side":"left"},"picked":"right"}]},`.bytes)
     else panic("no such gap")
   tab.store(:local, "gradebook", saved[..at] + `"gap":99` + saved[at + 8..])
@@ -144,7 +96,7 @@ test "a card with a gap of 99 is left out, with a notice, and the others are kep
   tab.reload()
   expect says_unreadable(tab)
 
-  var pupil = begin_short_lesson(tab)
+  var pupil = begin_lesson(tab, questions: 12)
   pupil.sit(12, (_, _) => true)
   tab.click("Back to the start")
   expect not says_unreadable(tab)
@@ -154,7 +106,7 @@ test "a card with a gap of 99 is left out, with a notice, and the others are kep
 }
 
 test "a gradebook with no readable card is erased for good" {
-  whole = gradebook_of(1)
+  whole = gradebook_text([card_marked("yyyn")])
   tab = open_tab("/")
   tab.store(
     :local,
@@ -195,7 +147,7 @@ test "however some cards are damaged, the rest are listed, and a notice stays un
     var pieces = List<Text>(), readable = List<Text>()
     for marks in ["yyyy", "yyyn", "yynn"].first_items(rng.between(1, 3)) {
       damage = if rng.chance(0.5) { Damage.intact } else { one_of(Damage.all, edit rng) }
-      pieces.push(damaged(json.encode(card_of(marks)), damage, edit rng))
+      pieces.push(damaged(json.encode(card_marked(marks)), damage, edit rng))
       if damage == :intact {
         readable.push("{3 * marks.bytes.count(mark => mark == 'y')} of 12")
       }
@@ -225,7 +177,7 @@ test "a damaged record of what's been shown isn't dropped without a word, and co
 test "the last answer saves one card, even if it's given twice and the page is then reloaded" {
   set_time_limit(120s)
   tab = open_tab("/")
-  var pupil = begin_short_lesson(tab)
+  var pupil = begin_lesson(tab, questions: 12)
   pupil.sit(11, (_, _) => true)
   pupil.answer((_, _) => false)
   tab.press("left")
@@ -237,7 +189,7 @@ test "the last answer saves one card, even if it's given twice and the page is t
 test "a lesson that's left or reloaded at its last question gets no card" {
   set_time_limit(120s)
   tab = open_tab("/")
-  var pupil = begin_short_lesson(tab)
+  var pupil = begin_lesson(tab, questions: 12)
   pupil.sit(11, (_, _) => true)
   pupil.study_until_asked()
   if each(true, false) {
@@ -252,7 +204,7 @@ test "a lesson that's left or reloaded at its last question gets no card" {
 
 test "the browser asks before a reload throws a lesson's answers away" {
   tab = open_tab("/")
-  var pupil = begin_short_lesson(tab)
+  var pupil = begin_lesson(tab, questions: 12)
   pupil.sit(3, (_, _) => true)
   tab.reload()
   expect tab.browser_messages() == ["Leave site?"]
@@ -261,7 +213,7 @@ test "the browser asks before a reload throws a lesson's answers away" {
 test "the pause notice doesn't say that a card will be lost, once it's been saved" {
   set_time_limit(120s)
   tab = open_tab("/")
-  var pupil = begin_short_lesson(tab)
+  var pupil = begin_lesson(tab, questions: 12)
   pupil.sit(11, (_, _) => true)
   pupil.answer((_, _) => true)
   tab.click("Pause")
@@ -273,7 +225,7 @@ test "the pause notice doesn't say that a card will be lost, once it's been save
 test "at any stage of a lesson, the warnings about leaving match what leaving then loses" {
   set_time_limit(120s)
   tab = open_tab("/")
-  var pupil = begin_short_lesson(tab)
+  var pupil = begin_lesson(tab, questions: 12)
   answered = each(0, 1, 11, 12)
   for number in 0..answered {
     if number > 0 { wait(2s) }
@@ -295,7 +247,7 @@ test "at any stage of a lesson, the warnings about leaving match what leaving th
 test "two tabs that sit lessons at the same time both keep their cards" {
   set_time_limit(120s)
   tabs = [open_tab("/"), open_tab("/")]
-  for tab in tabs { _ = begin_short_lesson(tab) }
+  for tab in tabs { begin_lesson(tab, questions: 12) }
   while tabs.any(tab => not tab.is_visible("Report card")) {
     for tab in tabs { tab.press("left") }
     wait(10s)
@@ -308,7 +260,7 @@ test "a card is shown even when it can't be saved, and another lesson can follow
   set_time_limit(120s)
   tab = open_tab("/")
   tab.set_storage_full(true)
-  var pupil = begin_short_lesson(tab)
+  var pupil = begin_lesson(tab, questions: 12)
   pupil.sit(12, (_, _) => true)
   expect tab.texts(css(".score strong")) == ["12 of 12"]
   tab.click("Take another lesson")
@@ -340,7 +292,7 @@ test "a lesson avoids all of the 180 families on the saved list" {
   beetles = families_of(:beetle)
   tab = open_tab("/")
   tab.store(:local, "recent", json.encode(Recent { families: beetles }))
-  var pupil = begin_short_lesson(tab)
+  var pupil = begin_lesson(tab, questions: 12)
   pupil.sit(12, (_, _) => true)
   words = pupil.slides.flat_map(shown => shown.map(sight => sight.words)).join(" ")
   for name in ["beetle", "ladybird", "weevil", "scarab"] { expect not words.contains(name) }
@@ -349,9 +301,9 @@ test "a lesson avoids all of the 180 families on the saved list" {
 
 test "a lesson that's resumed avoids what another tab has shown in the meantime" {
   set_time_limit(120s)
-  var first = begin()
+  var first = begin_lesson(open_tab("/"))
   first.tab.hide()
-  var second = begin()
+  var second = begin_lesson(open_tab("/"))
   second.sit(24, (_, _) => true)
   first.tab.show()
   first.tab.click("Resume")
@@ -388,9 +340,8 @@ test "wherever the player goes, each picture is counted, and lessons will avoid 
   var rng = random.new(each(0..4))
   tab = tab_with_an_old_card()
   for _ in 0..12 {
-    list = json.decode<Recent>(tab.stored(:local, "recent") else json.encode(Recent {}))
-    saved = json.decode<Seen>(tab.stored(:local, "seen") else json.encode(Seen()))
-    counted = list.families.flat_map(members_of).filter(member => saved.has(member))
+    saved = stored_count(tab)
+    counted = stored_families(tab).flat_map(members_of).filter(member => saved.has(member))
       + on_display.flat_map(exhibit => members_of(exhibit.family))
     known = Set.of(counted.map(describe))
     pictures = attributes_in(tab, "main", ".picture", "aria-label")

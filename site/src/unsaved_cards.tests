@@ -2,15 +2,14 @@
 import json
 import random
 import test_tabs { BrowserTab, css, open_tab, wait }
-import ./archive { begin_short_lesson }
 import ./rules/backup { Backup }
 import ./rules/cabinet { one_of }
 import ./rules/card { Card }
-import ./rules/gradebook { Gradebook }
 import ./rules/recent { Recent }
-import ./rules/samples { card_on }
-import ./views/files { choose, saved_by }
-import ./views/gradebook as gradebook_screen { store_cards }
+import ./rules/samples { card_on, run_of_cards }
+import ./testing/pupil { begin_lesson }
+import ./testing/steps { choose, dates_in, saved_by, tick }
+import ./testing/stored { store_cards, stored_cards, tab_with }
 
 with test_tabs
 
@@ -18,7 +17,7 @@ with test_tabs
 
 // Ends on the lesson's report, and returns the date that it's listed by.
 fn finish_lesson(tab: BrowserTab) -> Text {
-  _ = begin_short_lesson(tab)
+  begin_lesson(tab, questions: 12)
   while tab.count(css(".stage")) == 1 {
     tab.press("left")
     wait(10s)
@@ -27,7 +26,7 @@ fn finish_lesson(tab: BrowserTab) -> Text {
   tab.texts(css(".source"))[0]
 }
 
-pub fn dismiss_notices(tab: BrowserTab) {
+fn dismiss_notices(tab: BrowserTab) {
   while tab.count("Dismiss") > 0 { tab.click("Dismiss") }
 }
 
@@ -42,35 +41,31 @@ fn take_lesson(tab: BrowserTab) -> Text {
   date
 }
 
-fn listed(tab: BrowserTab) -> List<Text> {
+fn listed_dates(tab: BrowserTab) -> List<Text> {
   tab.click("Open the gradebook")
-  dates = tab.texts(css("td.finished"))
+  dates = dates_in(tab)
   tab.click("Back to the start")
   dates
 }
 
-fn listed_after_reload(tab: BrowserTab) -> List<Text> {
+fn dates_after_reload(tab: BrowserTab) -> List<Text> {
   tab.reload()
-  listed(tab)
+  listed_dates(tab)
 }
 
 // Ends in the gradebook. Rows are counted from 0.
 fn remove_row(tab: BrowserTab, row: Int) {
   tab.click("Open the gradebook")
-  tab.click(css("tbody tr:nth-child({row + 1}) input"))
+  tick(tab, [row + 1])
   tab.click("Remove these")
   tab.click("Remove")
 }
 
-fn tab_with_three_cards() -> BrowserTab {
-  tab = open_tab("/")
-  store_cards(tab, [3, 2, 1].map(day => card_on(day, day, 12)))
-  tab
-}
+fn three_cards() -> List<Card> { [3, 2, 1].map(day => card_on(day, day, 12)) }
 
 // There's room again by the time that this returns.
 fn tab_with_a_fourth_card_unsaved() -> BrowserTab {
-  tab = tab_with_three_cards()
+  tab = tab_with(three_cards())
   tab.set_storage_full(true)
   _ = finish_lesson(tab)
   expect tab.has_text(css("body"), "Your changes couldn't be saved on this device.")
@@ -88,23 +83,23 @@ test "once there's room, the next card saves the unsaved one, beside another tab
   _ = take_lesson(first)
   _ = finish_lesson(first)
   expect first.is_visible("All 7 lessons") and not is_reported_unsaved(first)
-  dates = listed_after_reload(first)
-  expect dates.size == 7 and listed_after_reload(second) == dates
+  dates = dates_after_reload(first)
+  expect dates.size == 7 and dates_after_reload(second) == dates
 }
 
 test "a late save doesn't bring back a card that another tab removed" {
   set_time_limit(120s)
   first = tab_with_a_fourth_card_unsaved()
-  kept = listed(first)[..3].list()
+  kept = listed_dates(first)[..3].list()
   remove_row(open_tab("/"), 2)
   (fifth, sixth) = (take_lesson(first), take_lesson(first))
-  expect listed_after_reload(first) == [sixth, fifth] + kept
+  expect dates_after_reload(first) == [sixth, fifth] + kept
 }
 
 test "each card that can't be saved says so, though earlier notices were dismissed" {
   set_time_limit(120s)
-  tab = tab_with_three_cards()
-  (dates, saved) = (listed(tab), tab.stored(:local, "gradebook"))
+  tab = tab_with(three_cards())
+  (dates, saved) = (listed_dates(tab), tab.stored(:local, "gradebook"))
   tab.set_storage_full(true)
   for _ in 0..3 {
     _ = finish_lesson(tab)
@@ -113,7 +108,7 @@ test "each card that can't be saved says so, though earlier notices were dismiss
     tab.click("Back to the start")
   }
 
-  expect listed_after_reload(tab) == dates and tab.stored(:local, "gradebook") == saved
+  expect dates_after_reload(tab) == dates and tab.stored(:local, "gradebook") == saved
 }
 
 test "nothing is erased until a question has counted another tab's cards too" {
@@ -121,28 +116,19 @@ test "nothing is erased until a question has counted another tab's cards too" {
   first = tab_with_a_fourth_card_unsaved()
   second = open_tab("/")
   for _ in 0..2 { _ = take_lesson(second) }
-  saved = listed(second)
+  saved = listed_dates(second)
   first.click("Erase them")
   expect first.is_visible("Erase all 6 of your report cards?") and saved.size == 5
   agrees = each(true, false)
   first.click(if agrees { "Erase" } else { "Cancel" })
-  expect listed_after_reload(first) == (if agrees { [] } else { saved })
-}
-
-fn fifty_cards(first_day: Int) -> List<Card> {
-  card = card_on(first_day, 7, 12)
-  List.filled_by(50, day => Card { ..card, finished_at: card.finished_at + 24h * (49 - day) })
-}
-
-fn stored_cards(tab: BrowserTab) -> List<Card> {
-  json.decode<Gradebook>(tab.stored(:local, "gradebook") else panic("nothing is saved")).cards
+  expect dates_after_reload(first) == (if agrees { [] } else { saved })
 }
 
 test "an unsaved card costs none of 50 newer ones that another tab saved, even unheard" {
   set_time_limit(120s)
   tab = tab_with_a_fourth_card_unsaved()
-  cards = fifty_cards(1000)
-  tab.store(:local, "gradebook", json.encode(Gradebook { cards }), is_heard: false)
+  cards = run_of_cards(50, first: card_on(1000, 7, 12)).reversed()
+  store_cards(tab, cards, is_heard: false)
   _ = finish_lesson(tab)
   expect tab.is_visible("All 50 lessons") and not is_reported_unsaved(tab)
   expect stored_cards(tab)[1..] == cards[..49]
@@ -150,28 +136,28 @@ test "an unsaved card costs none of 50 newer ones that another tab saved, even u
 
 test "a card that an unsaved one pushes off a full list still counts, until it's really gone" {
   set_time_limit(120s)
-  tab = open_tab("/")
-  store_cards(tab, fifty_cards(1))
+  cards = run_of_cards(50).reversed()
+  tab = tab_with(cards)
   tab.set_storage_full(true)
   (earlier, later) = (take_lesson(tab), take_lesson(tab))
   tab.set_storage_full(false)
-  dates = listed(tab)
+  dates = listed_dates(tab)
   expect dates.size == 50 and dates[..2] == [later, earlier]
   tab.click("Erase them")
   expect tab.is_visible("Erase all 52 of your report cards?")
   tab.click("Cancel")
   remove_row(tab, 0)
-  expect stored_cards(tab) == fifty_cards(1)
+  expect stored_cards(tab) == cards
   expect json.decode<Backup>(saved_by(tab)).cards.size == 51
 }
 
 test "Erase them asks again if another tab's new card leaves the number as it was" {
-  tab = open_tab("/")
-  store_cards(tab, fifty_cards(1))
+  cards = run_of_cards(51).reversed()
+  tab = tab_with(cards[1..])
   tab.click("Erase them")
-  store_cards(tab, fifty_cards(2))
+  store_cards(tab, cards[..50])
   tab.click("Erase")
-  expect tab.has_text(css("dialog"), "Another tab") and stored_cards(tab) == fifty_cards(2)
+  expect tab.has_text(css("dialog"), "Another tab") and stored_cards(tab) == cards[..50]
 }
 
 test "an unsaved card stays gone, once another tab has brought it in from a file and removed it" {
@@ -181,7 +167,7 @@ test "an unsaved card stays gone, once another tab has brought it in from a file
   file = saved_by(first)
   first.click("Back to the start")
   second = open_tab("/")
-  kept = listed(second)
+  kept = listed_dates(second)
   second.click("Open the gradebook")
   choose(second, file)
   second.click("Bring it in")
@@ -192,7 +178,7 @@ test "an unsaved card stays gone, once another tab has brought it in from a file
 
   remove_row(second, 0)
   latest = take_lesson(first)
-  expect listed_after_reload(first) == [latest] + kept
+  expect dates_after_reload(first) == [latest] + kept
 }
 
 // What should be in the browser, and in each tab besides. Cards go by their dates.
@@ -206,7 +192,7 @@ type Step = lesson | removal | erasure | file | reload
 
 // Takes a step in one of the tabs, and in the model.
 fn Model.follow(edit self, step: Step, tab: BrowserTab, at: Int, edit rng: random.Rng) {
-  dates = listed(tab)
+  dates = listed_dates(tab)
   match step {
     :lesson => {
       @unsaved[at].push(finish_lesson(tab))
@@ -241,7 +227,7 @@ fn Model.follow(edit self, step: Step, tab: BrowserTab, at: Int, edit rng: rando
       choose(tab, json.encode(Backup { seen: none, recent: Recent {}, cards: [card] }))
       tab.click("Bring it in")
       expect tab.is_visible("The file has been brought in.") == not @is_full
-      added = tab.texts(css("td.finished")).filter(date => not dates.has(date))
+      added = dates_in(tab).filter(date => not dates.has(date))
       expect added.size == (if @is_full { 0 } else { 1 })
       @saved += added
       @save_late(at)
@@ -257,9 +243,9 @@ fn Model.follow(edit self, step: Step, tab: BrowserTab, at: Int, edit rng: rando
 test "whatever two tabs do as storage fills and empties, each lists what's saved, and its own" {
   set_time_limit(5m)
   var rng = random.new(each(0..5))
-  tabs = [tab_with_three_cards(), open_tab("/")]
+  tabs = [tab_with(three_cards()), open_tab("/")]
   onlooker = open_tab("/")
-  var model = Model { saved: listed(onlooker) }
+  var model = Model { saved: listed_dates(onlooker) }
   steps: List<Step> = [:lesson, :lesson, :lesson] + Step.all + [Step.removal, :file]
   for _ in 0..16 {
     model.is_full = rng.chance(0.4)
@@ -267,9 +253,9 @@ test "whatever two tabs do as storage fills and empties, each lists what's saved
     at = rng.below(2)
     model.follow(one_of(steps, edit rng), tabs[at], at, edit rng)
     dismiss_notices(tabs[at])
-    expect listed_after_reload(onlooker).sorted() == model.saved.sorted()
+    expect dates_after_reload(onlooker).sorted() == model.saved.sorted()
     for index, tab in tabs {
-      expect listed(tab).sorted() == (model.saved + model.unsaved[index]).sorted()
+      expect listed_dates(tab).sorted() == (model.saved + model.unsaved[index]).sorted()
     }
   }
 }

@@ -1,5 +1,7 @@
 // Values that the tests of several files share.
+import json
 import time
+import ./backup { Backup }
 import ./card { Card }
 import ./question { Gap, Question, Side }
 import ./recent { Recent }
@@ -48,4 +50,30 @@ pub fn card_on(day: Int, right: Int, asked: Int) -> Card {
 
   new_year = time.parse("2026-01-01T12:00:00Z") else panic("that's a time")
   Card { finished_at: new_year + 24h * (day - 1), answers }
+}
+
+// A card of 12 that's finished now, with a letter in `marks` for each band, as for `marked`.
+pub fn card_marked(marks: Str) -> Card {
+  answers = Feature.all.flat_map(feature => marked(feature, [0, 3, 9, 20], marks))
+  Card {
+    finished_at: Clock.now(),
+    answers: List.filled_by(12, at => Answer { ..answers[at], position: 30 + at }),
+  }
+}
+
+// Cards that differ only in their dates, oldest first.
+pub fn run_of_cards(
+  count: Int,
+  first: Card = card_on(1, 7, 12),
+  days_apart: Int = 1,
+) -> List<Card> {
+  List.filled_by(count, at => Card {
+    ..first,
+    finished_at: first.finished_at + 24h * days_apart * at,
+  })
+}
+
+// The text of a file with these cards, the beetles on its list, and by default a count too.
+pub fn file_of(cards: List<Card>, seen: Seen? = all_but(families_of(:shell))) -> Text {
+  json.encode(Backup { seen, recent: Recent { families: families_of(:beetle) }, cards })
 }

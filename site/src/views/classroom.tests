@@ -1,18 +1,13 @@
 import json
 import test_tabs { BrowserTab, css, open_tab, wait }
-import ../pupil { Pupil }
-import ../rules/gradebook { Gradebook }
 import ../rules/samples { all_but }
-import ./files { choose, each_card_in, saved_by, says }
-import ./gradebook as gradebook_screen { open_row, scores_in }
+import ../testing/pupil { Pupil, begin_lesson }
+import ../testing/steps {
+  choose, each_card_in, open_row, saved_by, says, score_in, scores_after_reload, scores_in,
+}
+import ../testing/stored { stored_cards }
 
 with test_tabs
-
-fn begin_lesson(tab: BrowserTab, questions: Int) -> Pupil {
-  tab.click(css("strong", text: "{questions} questions"))
-  tab.click("Begin the lesson")
-  Pupil { tab }
-}
 
 // Gives this many answers, missing every fourth, and stops during the last one's feedback.
 fn Pupil.give(edit self, count: Int) {
@@ -23,13 +18,6 @@ fn Pupil.give(edit self, count: Int) {
 }
 
 fn offer_in(tab: BrowserTab) -> Text { tab.texts(css("#early-offer")).join("") }
-
-fn score_in(tab: BrowserTab) -> Text { tab.texts(css(".score strong")).join("") }
-
-fn listed_after_reload(tab: BrowserTab) -> List<Text> {
-  tab.reload()
-  tab.texts(css(".past strong"))
-}
 
 // The name, gap and mark of each question, on all the pages of "Every question".
 fn questions_in(tab: BrowserTab) -> List<(Text, Text, Text)> {
@@ -53,7 +41,7 @@ fn Pupil.noted(self) -> List<(Text, Text, Text)> {
 test "finishing during the 12th feedback opens a card of 12, which is dated then and saved once" {
   set_time_limit(120s)
   tab = open_tab("/")
-  var pupil = begin_lesson(tab, 24)
+  var pupil = begin_lesson(tab, questions: 24)
   pupil.give(12)
   tab.click("Pause")
   expect offer_in(tab) == "If you finish early, your card will have 12 answers."
@@ -61,18 +49,18 @@ test "finishing during the 12th feedback opens a card of 12, which is dated then
   before = Clock.now()
   tab.click("Finish early")
   expect score_in(tab) == "9 of 12" and questions_in(tab) == pupil.noted()
-  saved = json.decode<Gradebook>(tab.stored(:local, "gradebook") else "").cards
+  saved = stored_cards(tab)
   expect saved.size == 1 and before <= saved[0].finished_at <= Clock.now()
 
   wait(10m)
   expect score_in(tab) == "9 of 12" and tab.count(css(".stage")) == 0
-  expect listed_after_reload(tab) == ["9 of 12"] and tab.browser_messages() == []
+  expect scores_after_reload(tab) == ["9 of 12"] and tab.browser_messages() == []
 }
 
 test "a question that's open when the lesson is finished is neither right nor missed" {
   set_time_limit(120s)
   tab = open_tab("/")
-  var pupil = begin_lesson(tab, 36)
+  var pupil = begin_lesson(tab, questions: 36)
   pupil.give(24)
   wait(2s)
   pupil.study_until_asked()
@@ -92,7 +80,7 @@ test "answers past a set of 12 are left off the card, as the pause said" {
   )
 
   tab = open_tab("/")
-  var pupil = begin_lesson(tab, questions)
+  var pupil = begin_lesson(tab, questions: questions)
   pupil.give(given)
   wait(2s)
   tab.click("Pause")
@@ -105,7 +93,7 @@ test "answers past a set of 12 are left off the card, as the pause said" {
 test "the pause says when a lesson can finish early, and one that's resumed ends with one card" {
   set_time_limit(120s)
   tab = open_tab("/")
-  var pupil = begin_lesson(tab, 24)
+  var pupil = begin_lesson(tab, questions: 24)
   for (count, offer) in [
     (0, "You can finish early after 12 more answers, since a card needs 12."),
     (11, "You can finish early after 1 more answer, since a card needs 12."),
@@ -119,12 +107,12 @@ test "the pause says when a lesson can finish early, and one that's resumed ends
 
   pupil.give(12)
   wait(2s)
-  expect score_in(tab) == "19 of 24" and listed_after_reload(tab) == ["19 of 24"]
+  expect score_in(tab) == "19 of 24" and scores_after_reload(tab) == ["19 of 24"]
 }
 
 test "a lesson of 12 doesn't promise that it can finish early" {
   tab = open_tab("/")
-  var pupil = begin_lesson(tab, 12)
+  var pupil = begin_lesson(tab, questions: 12)
   pupil.give(3)
   tab.click("Pause")
   expect tab.is_disabled("Finish early")
@@ -135,32 +123,32 @@ test "a lesson of 12 doesn't promise that it can finish early" {
 test "a lesson that could have finished early gets no card if it's left or reloaded" {
   set_time_limit(120s)
   tab = open_tab("/")
-  var pupil = begin_lesson(tab, 24)
+  var pupil = begin_lesson(tab, questions: 24)
   pupil.give(12)
   tab.click("Pause")
   is_left = each(true, false)
   if is_left { tab.click("Leave the lesson") } else { tab.reload() }
-  expect tab.is_visible("Begin the lesson") and listed_after_reload(tab) == []
+  expect tab.is_visible("Begin the lesson") and scores_after_reload(tab) == []
   expect tab.browser_messages().has("Leave site?") == not is_left
 }
 
 test "finishing early isn't offered after the last answer, which has made the one card" {
   set_time_limit(120s)
   tab = open_tab("/")
-  var pupil = begin_lesson(tab, 24)
+  var pupil = begin_lesson(tab, questions: 24)
   pupil.give(24)
   tab.click("Pause")
   expect not tab.is_visible("Finish early") and offer_in(tab) == ""
   tab.click(each("Resume", "Leave the lesson"))
   wait(2s)
-  expect score_in(tab) == "18 of 24" and listed_after_reload(tab) == ["18 of 24"]
+  expect score_in(tab) == "18 of 24" and scores_after_reload(tab) == ["18 of 24"]
 }
 
 test "on a phone the pause fits and keeps the focus on Resume, and the keyboard can finish early" {
   set_time_limit(120s)
   tab = open_tab("/")
   tab.resize(390, 700)
-  var pupil = begin_lesson(tab, 24)
+  var pupil = begin_lesson(tab, questions: 24)
   pupil.give(14)
   tab.press("p")
   expect tab.is_focused("Resume") and not tab.overflows_horizontally(css("dialog"))
@@ -178,7 +166,7 @@ test "cards that were finished early are charted, pooled and carried in a file l
   set_time_limit(3m)
   first = open_tab("/", browser: "A")
   for (questions, given) in [(24, 12), (36, 24)] {
-    var pupil = begin_lesson(first, questions)
+    var pupil = begin_lesson(first, questions: questions)
     pupil.give(given)
     wait(2s)
     pupil.study_until_asked()
@@ -211,7 +199,7 @@ fn Pupil.pictured(self) -> Set<Text> {
 test "a double click makes one card, and the next lesson is as long as was chosen, and all new" {
   set_time_limit(3m)
   tab = open_tab("/")
-  var pupil = begin_lesson(tab, 24)
+  var pupil = begin_lesson(tab, questions: 24)
   pupil.give(12)
   tab.click("Pause")
   tab.double_click("Finish early")
@@ -224,28 +212,28 @@ test "a double click makes one card, and the next lesson is as long as was chose
   var next = Pupil { tab }
   next.sit(24, (_, _) => true)
   expect not next.pictured().has_any(pupil.pictured())
-  expect listed_after_reload(tab) == ["24 of 24", "9 of 12"]
+  expect scores_after_reload(tab) == ["24 of 24", "9 of 12"]
 }
 
 test "two tabs that finish early at the same moment keep a card each" {
   set_time_limit(120s)
   tabs = [open_tab("/"), open_tab("/")]
   for at, tab in tabs {
-    var pupil = begin_lesson(tab, 24)
+    var pupil = begin_lesson(tab, questions: 24)
     pupil.sit(12, (_, _) => at == 0)
     tab.click("Pause")
   }
 
   for tab in tabs { tab.click("Finish early") }
   for tab in tabs {
-    expect listed_after_reload(tab).sorted() == ["0 of 12", "12 of 12"]
+    expect scores_after_reload(tab).sorted() == ["0 of 12", "12 of 12"]
   }
 }
 
 test "a lesson that has run out of specimens can finish early, and nothing is counted afresh" {
   set_time_limit(120s)
   tab = open_tab("/")
-  var pupil = begin_lesson(tab, 36)
+  var pupil = begin_lesson(tab, questions: 36)
   pupil.give(12)
   spent = json.encode(all_but([]))
   tab.store(:local, "seen", spent)
@@ -263,7 +251,7 @@ test "a card that's finished early opens even if storage is full" {
   set_time_limit(120s)
   tab = open_tab("/")
   tab.set_storage_full(true)
-  var pupil = begin_lesson(tab, 24)
+  var pupil = begin_lesson(tab, questions: 24)
   pupil.give(12)
   tab.click("Pause")
   tab.click("Finish early")

@@ -1,27 +1,23 @@
-import test_tabs { BrowserTab, css, open_tab }
-import ../archive { begin_short_lesson }
+import test_tabs { css, open_tab }
 import ../rules/backup { Backup }
 import ../rules/card { Card }
-import ../rules/gradebook { Gradebook }
 import ../rules/recent { Recent }
-import ../rules/samples { all_but, card_on, families_of }
+import ../rules/samples { all_but, card_on, families_of, file_of, run_of_cards }
 import ../rules/seen { Seen }
-import ./gradebook as gradebook_screen { days_in, gradebook_with, open_row, scores_in }
+import ../testing/pupil { begin_lesson }
+import ../testing/steps {
+  choose, dates_in, days_in, each_card_in, gradebook_with, news_in, saved_by, says, says_unreadable,
+  scores_in, tick,
+}
+import ../testing/stored { all_stored, gradebook_text }
 
 with test_tabs
-
-pub fn saved_by(tab: BrowserTab) -> Text {
-  tab.click("Save to a file")
-  files = tab.downloads()
-  expect files.size == 1 and files[0].name.ends_with(".json")
-  files[0].text()
-}
 
 test "a file has the readable cards, the count and the list, even those that another tab just saved" {
   tab = gradebook_with([])
   cards = [card_on(2, 7, 12), card_on(1, 20, 24)]
   (seen, recent) = (all_but(families_of(:shell)), Recent { families: families_of(:beetle) })
-  damaged = json.encode(Gradebook { cards }).replace(`"cards":[`, `"cards":[{"fin,`)
+  damaged = gradebook_text(cards).replace(`"cards":[`, `"cards":[{"fin,`)
   tab.store(:local, "gradebook", damaged, is_heard: false)
   tab.store(:local, "seen", json.encode(seen), is_heard: false)
   tab.store(:local, "recent", json.encode(recent), is_heard: false)
@@ -32,32 +28,6 @@ test "a damaged count isn't passed off as an empty one" {
   tab = gradebook_with([card_on(1, 7, 12)])
   tab.store(:local, "seen", `{"families":[1]}`)
   expect json.decode<Backup>(saved_by(tab)).seen is none
-}
-
-pub fn choose(tab: BrowserTab, contents: [u8]) {
-  tab.add_file("chosen", "application/json", contents)
-  tab.type(css("input[type=file]"), "chosen")
-}
-
-fn file_of(cards: List<Card>, seen: Seen? = all_but(families_of(:shell))) -> Text {
-  json.encode(Backup { seen, recent: Recent { families: families_of(:beetle) }, cards })
-}
-
-pub fn says(tab: BrowserTab, words: Str) -> Bool { tab.has_text(css("dialog"), words) }
-
-fn news_in(tab: BrowserTab) -> Text { tab.texts(css(".news")).join("") }
-
-fn all_stored(tab: BrowserTab) -> List<(Text, Text?)> {
-  tab.stored_keys(:local).map(key => (key, tab.stored(:local, key)))
-}
-
-pub fn each_card_in(tab: BrowserTab) -> List<Text> {
-  List.filled_by(scores_in(tab).size, row => {
-    open_row(tab, row + 1)
-    screen = tab.screen()
-    tab.click("Back to the gradebook")
-    screen
-  })
 }
 
 test "a file's cards only come in once that's agreed, read as they did, and never come in twice" {
@@ -88,35 +58,29 @@ test "a file's cards only come in once that's agreed, read as they did, and neve
   expect scores_in(tab) == ["30 of 36", "17 of 24", "7 of 12"]
 }
 
-// Cards that differ only in their days, which are counted from the first of January.
-fn cards_on(days: [Int]) -> List<Card> {
-  card = card_on(1, 7, 12)
-  days.map(day => Card { ..card, finished_at: card.finished_at + 24h * (day - 1) })
-}
-
 test "of 60 cards the newest 50 are kept, and the dialog says so first" {
   set_time_limit(120s)
-  tab = gradebook_with(cards_on(List.filled_by(30, at => 2 * at + 2)))
-  choose(tab, file_of(cards_on(List.filled_by(30, at => 2 * at + 1))))
+  tab = gradebook_with(run_of_cards(30, first: card_on(2, 7, 12), days_apart: 2))
+  choose(tab, file_of(run_of_cards(30, days_apart: 2)))
   expect says(tab, "Its cards: 30 new, 0 already here") and says(tab, "the oldest 10 won't fit")
   expect says(tab, "You would lose 5 of the cards that you have here.")
   tab.click("Bring it in")
   days = ["Mar 1"]
     + List.filled_by(28, at => "Feb {28 - at}")
     + List.filled_by(21, at => "Jan {31 - at}")
-  expect days_in(tab.texts(css("td.finished"))) == days
+  expect days_in(dates_in(tab)) == days
   tab.click("Back to the start")
   expect days_in(tab.texts(css(".past small"))) == days[..6]
 }
 
 test "the dialog doesn't speak of losing cards, if all those that won't fit are the file's" {
   set_time_limit(120s)
-  tab = gradebook_with(cards_on(List.filled_by(50, at => at + 4)))
-  before = tab.texts(css("td.finished"))
-  choose(tab, file_of(cards_on([1, 2, 3])))
+  tab = gradebook_with(run_of_cards(50, first: card_on(4, 7, 12)))
+  before = dates_in(tab)
+  choose(tab, file_of(run_of_cards(3)))
   expect says(tab, "the oldest 3 won't fit") and not says(tab, "lose")
   tab.click("Bring it in")
-  expect tab.texts(css("td.finished")) == before
+  expect dates_in(tab) == before
 }
 
 test "two cards with no lesson's shape are called unreadable, and the other two come in" {
@@ -170,10 +134,10 @@ test "when storage is full the page says so, and the old cards stay, even after 
     expect scores_in(tab) == ["3 of 12", "2 of 12", "1 of 12"]
   } else {
     tab.set_storage_full(false)
-    tab.click(css("tbody tr:first-child input"))
+    tick(tab, [1])
     tab.click("Remove these")
     tab.click("Remove")
-    expect tab.stored(:local, "gradebook") == json.encode(Gradebook { cards: cards[1..].list() })
+    expect tab.stored(:local, "gradebook") == gradebook_text(cards[1..])
   }
 }
 
@@ -229,11 +193,11 @@ test "the dialog says that a damaged card here will be dropped" {
 
 test "a card that another tab saves while the dialog is open isn't lost without a word" {
   set_time_limit(120s)
-  cards = cards_on(List.filled_by(49, at => at + 1))
+  cards = run_of_cards(49)
   tab = gradebook_with(cards)
-  choose(tab, file_of(cards_on([70])))
+  choose(tab, file_of([card_on(70, 7, 12)]))
   expect says(tab, "1 new") and not says(tab, "won't fit")
-  changed = json.encode(Gradebook { cards: [card_on(60, 12, 12)] + cards })
+  changed = gradebook_text([card_on(60, 12, 12)] + cards)
   tab.store(:local, "gradebook", changed, is_heard: each(true, false))
   tab.click("Bring it in")
   expect says(tab, "Another tab") and says(tab, "You would lose 1 of")
@@ -262,10 +226,10 @@ test "two tabs that bring in files at the same time keep both, and count a share
 test "a lesson that's just finished is kept, though a file brought 50 cards from the future" {
   set_time_limit(120s)
   tab = gradebook_with([])
-  choose(tab, file_of(cards_on(List.filled_by(50, at => 40_000 + at)), seen: Seen()))
+  choose(tab, file_of(run_of_cards(50, first: card_on(40_000, 7, 12)), seen: Seen()))
   tab.click("Bring it in")
   tab.click("Back to the start")
-  var pupil = begin_short_lesson(tab)
+  var pupil = begin_lesson(tab, questions: 12)
   pupil.sit(12, (_, _) => true)
   tab.reload()
   tab.click("Open the gradebook")
@@ -292,7 +256,7 @@ test "a card that full storage couldn't take goes into a file, and outlasts a me
   tab = gradebook_with([card_on(1, 7, 12)])
   tab.set_storage_full(true)
   tab.click("Back to the start")
-  var pupil = begin_short_lesson(tab)
+  var pupil = begin_lesson(tab, questions: 12)
   pupil.sit(12, (_, _) => true)
   tab.click("Back to the start")
   tab.click("Open the gradebook")
@@ -316,7 +280,7 @@ type Agreement = erase | remove_one | bring_in_known | bring_in_new
 test "whatever is damaged, what a dialog says is done, and is still so after a reload" {
   set_time_limit(120s)
   cards = [2, 1].map(day => card_on(day, day, 12)).first_items(each(0, 2)).list()
-  whole = json.encode(Gradebook { cards: cards + [card_on(0, 0, 12)] })
+  whole = gradebook_text(cards + [card_on(0, 0, 12)])
   last_card = json.encode(card_on(0, 0, 12))
   damaged = each(
     whole.replace(last_card, last_card.replace(`"gap":`, `"gap":99`)),
@@ -327,7 +291,7 @@ test "whatever is damaged, what a dialog says is done, and is still so after a r
   tab = gradebook_with([])
   tab.store(:local, "gradebook", damaged)
   var scores = scores_in(tab)
-  expect scores.size == cards.size and tab.has_text(css("main"), "couldn't be read")
+  expect scores.size == cards.size and says_unreadable(tab)
   agreement = each(Agreement.erase, :remove_one, :bring_in_known, :bring_in_new)
   match agreement {
     :erase => {
@@ -340,7 +304,7 @@ test "whatever is damaged, what a dialog says is done, and is still so after a r
     }
     :remove_one => {
       if cards.is_empty() { return }
-      tab.click(css("tbody tr:first-child input"))
+      tick(tab, [1])
       tab.click("Remove these")
       tab.click("Remove")
       scores.remove(0)
@@ -355,7 +319,7 @@ test "whatever is damaged, what a dialog says is done, and is still so after a r
   }
 
   for _ in 0..2 {
-    expect scores_in(tab) == scores and not tab.has_text(css("main"), "couldn't be read")
+    expect scores_in(tab) == scores and not says_unreadable(tab)
     tab.reload()
     tab.click("Open the gradebook")
   }
@@ -368,7 +332,7 @@ test "whatever is damaged, what a dialog says is done, and is still so after a r
 
 test "a file brings back the cards that were erased, however often that's done" {
   tab = gradebook_with([3, 2, 1].map(day => card_on(day, day, 12)))
-  dates = tab.texts(css("td.finished"))
+  dates = dates_in(tab)
   file = saved_by(tab)
   for _ in 0..2 {
     tab.click("Back to the start")
@@ -383,7 +347,7 @@ test "a file brings back the cards that were erased, however often that's done" 
   tab.reload()
   tab.click("Open the gradebook")
   expect scores_in(tab) == ["3 of 12", "2 of 12", "1 of 12"]
-  expect tab.texts(css("td.finished")) == dates
+  expect dates_in(tab) == dates
 }
 
 test "the file is gradebook.json, and has the count, the list and the cards in that order" {

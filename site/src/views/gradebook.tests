@@ -1,29 +1,11 @@
-import test_tabs { BrowserTab, css, open_tab }
-import ../pupil { attributes_in }
-import ../rules/gradebook { Gradebook }
-import ../rules/samples { card_on }
+import test_tabs { css, open_tab }
+import ../rules/samples { card_on, run_of_cards }
+import ../testing/steps {
+  attributes_in, dates_in, days_in, gradebook_with, open_row, says_unreadable, scores_in, tick,
+}
+import ../testing/stored { store_cards }
 
 with test_tabs
-
-pub fn store_cards(tab: BrowserTab, cards: List<Card>) {
-  tab.store(:local, "gradebook", json.encode(Gradebook { cards }))
-}
-
-pub fn gradebook_with(cards: List<Card>, browser: Str = "tab") -> BrowserTab {
-  tab = open_tab("/", browser: browser)
-  store_cards(tab, cards)
-  tab.click("Open the gradebook")
-  tab
-}
-
-pub fn scores_in(tab: BrowserTab) -> List<Text> { tab.texts(css("td.score")) }
-
-// Such as "Jan 8", for each date and time.
-pub fn days_in(dates: [Text]) -> List<Text> { dates.map(date => date.cut(',').0) }
-
-pub fn open_row(tab: BrowserTab, row: Int) {
-  tab.click(css("tbody tr:nth-child({row}) .finished button"))
-}
 
 test "a newcomer can open the gradebook, which says that it's empty" {
   tab = open_tab("/")
@@ -39,7 +21,7 @@ test "the first screen has the newest six cards, and the gradebook has all, howe
   days = [3, 8, 1, 5, 2, 7, 4, 6]
   tab = gradebook_with(days.map(day => card_on(day, day, 12)))
   expect scores_in(tab) == [8, 7, 6, 5, 4, 3, 2, 1].map(day => "{day} of 12")
-  expect days_in(tab.texts(css("td.finished"))) == [8, 7, 6, 5, 4, 3, 2, 1].map(day => "Jan {day}")
+  expect days_in(dates_in(tab)) == [8, 7, 6, 5, 4, 3, 2, 1].map(day => "Jan {day}")
   tab.click("Back to the start")
   expect tab.texts(css(".past strong")) == [8, 7, 6, 5, 4, 3].map(day => "{day} of 12")
 }
@@ -59,9 +41,9 @@ test "any card opens, and leads back to the gradebook, unless a lesson has come 
 
 test "the gradebook lists the cards that can be read, and says that one couldn't be" {
   tab = gradebook_with([card_on(1, 5, 12)])
-  expect not tab.has_text(css("main"), "couldn't be read")
+  expect not says_unreadable(tab)
   tab.store(:local, "gradebook", `{"cards":[{"fin,` + json.encode(card_on(2, 7, 12)) + `]}`)
-  expect scores_in(tab) == ["7 of 12"] and tab.has_text(css("main"), "couldn't be read")
+  expect scores_in(tab) == ["7 of 12"] and says_unreadable(tab)
 }
 
 // Each pair is a card's right answers and its questions, oldest first.
@@ -84,14 +66,14 @@ test "four cards have four dots with their bars, and a trend, and three have no 
   expect tab.texts(css("#trend .finding"))
     == ["Your accuracy was 63% in your earlier 2 lessons, and rose to 88% in your later 2."]
 
-  store_cards(tab, cards[..3].list())
+  store_cards(tab, cards[..3])
   expect tab.count(css("#trend .point")) == 3
   expect tab.texts(css("#trend .finding")) == ["Take four lessons to see a trend."]
 }
 
 test "up to eight dots have their percentages above them, and nine only have their figures" {
   cards = cards_with(List.filled_by(9, at => (at + 1, 12)))
-  tab = gradebook_with(cards[..8].list())
+  tab = gradebook_with(cards[..8])
   expect tab.texts(css("#trend .value")) == ["8%", "17%", "25%", "33%", "42%", "50%", "58%", "67%"]
   for (label, dot) in [("x", "cx"), ("y", "cy")] {
     expect attributes_in(tab, "#trend", ".value", label)
@@ -132,10 +114,6 @@ test "the keyboard can bring up each dot's figures" {
     "10 of 12 right (83%) on Jan 1", "24 of 36 right (67%) on Jan 2", "0 of 24 right (0%) on Jan 3",
     "18 of 24 right (75%) on Jan 4", "20 of 24 right (83%) on Jan 5",
   ]
-}
-
-fn tick(tab: BrowserTab, rows: [Int]) {
-  for row in rows { tab.click(css("tbody tr:nth-child({row}) input")) }
 }
 
 test "ticked cards are pooled without the others, and a removed one is gone for good" {
@@ -196,12 +174,7 @@ test "removing a card spares its twin in time, and one that another tab saves me
 
 test "a full gradebook fits a phone, and so do its pool and its cards" {
   set_time_limit(120s)
-  card = card_on(1, 36, 36)
-  tab = gradebook_with(List.filled_by(50, day => Card {
-    ..card,
-    finished_at: card.finished_at + 24h * day,
-  }))
-
+  tab = gradebook_with(run_of_cards(50, first: card_on(1, 36, 36)))
   tab.resize(each(390, 320), 700)
   tab.click(css("#trend summary"))
   expect scores_in(tab).size == 50 and tab.count(css("#trend .point")) == 50

@@ -1,7 +1,8 @@
-import test_tabs { BrowserTab, css, wait }
+import test_tabs { BrowserTab, css, open_tab, wait }
 import ../art/drawing { Drawing, Ink }
-import ../pupil { attribute_of, begin }
 import ../rules/specimen { Family, Form, Hue, Pattern, Variety }
+import ../testing/pupil { begin_lesson }
+import ../testing/steps { attribute_of }
 import ../words/names { latin_name }
 
 with test_tabs
@@ -58,7 +59,7 @@ fn expect_drawn_as_described(tab: BrowserTab, holder: Str) {
 
 test "each picture in a lesson is its specimen's drawing, layer for layer" {
   set_time_limit(120s)
-  tab = begin().tab
+  tab = begin_lesson(open_tab("/")).tab
   while tab.name_of(css(".pips")) != "6 of 24 questions answered" {
     if tab.count(css(".study")) == 1 {
       expect_drawn_as_described(tab, ".study")

@@ -1,17 +1,17 @@
-import json
 import test_tabs { BrowserTab, css, open_tab }
-import ../pupil { Pupil, Sight, attribute_of, attributes_in, begin, difference, look_at }
-import ../rules/gradebook { Gradebook }
 import ../rules/question { Band, Question }
 import ../rules/samples { card_on, marked }
 import ../rules/specimen { Feature, Form, Specimen, all_families }
+import ../testing/pupil { Pupil, Sight, begin_lesson, difference, look_at }
+import ../testing/steps { attribute_of, attributes_in }
+import ../testing/stored { tab_with }
 import ../words/names { latin_name }
 
 with test_tabs
 
 // This pupil keeps colors for 5 slides, markings for 13, and outlines for good.
 fn forgetful_pupil() -> Pupil {
-  var pupil = begin()
+  var pupil = begin_lesson(open_tab("/"))
   pupil.sit(
     24,
     (gap, feature) => feature == "outline" or gap <= (if feature == "color" { 5 } else { 13 }),
@@ -107,8 +107,7 @@ fn card_with(per_dot: Int, outline: [Int], color: [Int]) -> Card {
 }
 
 fn open_newest(cards: List<Card>) -> BrowserTab {
-  tab = open_tab("/")
-  tab.store(:local, "gradebook", json.encode(Gradebook { cards }))
+  tab = tab_with(cards)
   tab.click(css(".cards button:first-child"))
   tab
 }
@@ -182,7 +181,7 @@ test "a clear fade isn't called the first when another may have come before it" 
 
 test "a pupil who only gets tired has a flat curve, and a timeline that shows why" {
   set_time_limit(120s)
-  var pupil = begin()
+  var pupil = begin_lesson(open_tab("/"))
   tab = pupil.tab
   pupil.sit(12, (_, _) => true)
   pupil.sit(12, (_, _) => false)

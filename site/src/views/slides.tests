@@ -1,5 +1,5 @@
-import test_tabs { BrowserTab, css, wait }
-import ../pupil { begin }
+import test_tabs { BrowserTab, css, open_tab, wait }
+import ../testing/pupil { begin_lesson }
 
 with test_tabs
 
@@ -22,7 +22,7 @@ fn markup_of(tab: BrowserTab, element: Str) -> Text {
 
 test "every open question looks the same, wherever its answer is and whatever its feature" {
   set_time_limit(120s)
-  var pupil = begin(), looks = Set<Text>(), sides = Set<Text>()
+  var pupil = begin_lesson(open_tab("/")), looks = Set<Text>(), sides = Set<Text>()
   tab = pupil.tab
   for number in 0..12 {
     pupil.study_until_asked()
@@ -50,7 +50,7 @@ test "every open question looks the same, wherever its answer is and whatever it
 
 test "the pick reveals which of the pair is which" {
   is_right = each(true, false)
-  var pupil = begin()
+  var pupil = begin_lesson(open_tab("/"))
   tab = pupil.tab
   pupil.study_until_asked()
   side = pupil.decide((_, _) => is_right)

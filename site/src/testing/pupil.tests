@@ -1,5 +1,6 @@
 // A pupil for the page's tests, who knows nothing but what has been on the screen.
-import test_tabs { BrowserTab, css, open_tab, wait }
+import test_tabs { BrowserTab, css, wait }
+import ./steps { attribute_of }
 
 // What the pupil takes in of one picture: its description, and how its first body is drawn.
 pub data Sight { words: Text, contour: Text, paint: Text, markings: Text }
@@ -11,23 +12,6 @@ pub fn look_at(tab: BrowserTab, picture: Str) -> Sight {
     paint: attribute_of(tab, picture, "style"),
     markings: attribute_of(tab, "{picture} path:nth-child(1 of .ink-markings)", "d"),
   }
-}
-
-pub fn attribute_of(tab: BrowserTab, selector: Str, name: Str) -> Text {
-  tab.attribute(css(selector), name) else panic("there's no such attribute")
-}
-
-// An attribute of each element that matches `selector`, anywhere in `holder`.
-pub fn attributes_in(tab: BrowserTab, holder: Str, selector: Str, name: Str) -> List<Text> {
-  matching = List.filled_by(tab.count(css("{holder} > {selector}")), at => {
-    attribute_of(tab, "{holder} > :nth-child({at + 1} of {selector})", name)
-  })
-
-  branches = List.filled_by(tab.count(css("{holder} > :has({selector})")), at => {
-    attributes_in(tab, "{holder} > :nth-child({at + 1} of :has({selector}))", selector, name)
-  })
-
-  matching + branches.flat_map(found => found)
 }
 
 // Either the words or the drawing would be enough to remind a player.
@@ -108,8 +92,9 @@ pub fn Pupil.sit(edit self, questions: Int, knows: fn(Int, Str) -> Bool) {
   }
 }
 
-pub fn begin() -> Pupil {
-  tab = open_tab("/")
+// Begins a lesson from the first screen. Without `questions`, its length is left as it was.
+pub fn begin_lesson(tab: BrowserTab, questions: Int? = none) -> ignorable Pupil {
+  if questions is some(count) { tab.click(css("strong", text: "{count} questions")) }
   tab.click("Begin the lesson")
   Pupil { tab }
 }

@@ -1,45 +1,17 @@
-// A regular, who takes lesson after lesson in one browser and never forgets a picture.
+// The count of specimens and the list of families, which keep one lesson from repeating another.
 import json
 import random
 import test_tabs { BrowserTab, css, open_tab, wait }
-import ./archive { begin_short_lesson, tab_with_an_old_card }
-import ./pupil { Pupil, attributes_in, begin }
-import ./rules/recent { Recent }
 import ./rules/samples { all_but, families_of }
 import ./rules/seen { Seen }
 import ./rules/specimen { all_families, members_of }
-import ./views/files { choose, saved_by }
+import ./testing/pupil { Pupil, begin_lesson }
+import ./testing/regular { Regular }
+import ./testing/steps { attributes_in, choose, saved_by }
+import ./testing/stored { stored_count, stored_families, tab_with_an_old_card }
 import ./words/names { describe }
 
 with test_tabs
-
-// Pictures go by their descriptions. `studied` has those that this lesson has yet to ask about.
-data Regular { seen: Set<Text> = Set(), studied: Set<Text> = Set(), paired: Set<Text> = Set() }
-
-// Takes in one slide, and waits for the next.
-fn Regular.watch(edit self, tab: BrowserTab) {
-  if tab.count(css(".study")) == 1 {
-    specimen = tab.name_of(css(".study .picture"))
-    if not @seen.has(specimen) { @studied.add(specimen) }
-    @seen.add(specimen)
-    wait(3s)
-    return
-  }
-
-  tab.press("left")
-  specimen = tab.name_of(css(".original .picture"))
-  cousin = tab.name_of(css(".cousin .picture"))
-  expect @studied.has(specimen) and not @paired.has(specimen)
-  expect not @seen.has(cousin)
-  @seen.add(cousin)
-  for pictured in [specimen, cousin] { @paired.add(pictured) }
-  wait(2s)
-}
-
-fn Regular.sit(edit self, tab: BrowserTab) {
-  @studied = Set()
-  while tab.count(css(".stage")) == 1 { @watch(tab) }
-}
 
 test "the 480 questions of a newcomer's first 20 lessons picture 960 different specimens" {
   set_time_limit(10m)
@@ -121,12 +93,12 @@ test "whatever a regular has done, a cousin is new and its specimen was only on 
     cards = tab.count(css(".cards button"))
     match visit {
       :whole_lesson => {
-        _ = begin_short_lesson(tab)
+        begin_lesson(tab, questions: 12)
         regular.sit(tab)
         regular.read_card(tab)
       }
       :left_lesson | :reloaded_lesson => {
-        _ = begin_short_lesson(tab)
+        begin_lesson(tab, questions: 12)
         regular.studied = Set()
         for _ in 0..rng.below(20) { regular.watch(tab) }
         regular.seen.extend(attributes_in(tab, "main", ".picture", "aria-label"))
@@ -196,13 +168,11 @@ test "nothing is counted afresh until the player carries on, and a shorter lesso
   tab = open_tab("/")
   var regular = Regular {}
   regular.use_up(tab, 40)
-  tab.click(css("strong", text: "36 questions"))
-  tab.click("Begin the lesson")
+  begin_lesson(tab, questions: 36)
   tab.reload()
-  tab.click(css("strong", text: "36 questions"))
-  tab.click("Begin the lesson")
+  begin_lesson(tab, questions: 36)
   tab.click("Not now")
-  _ = begin_short_lesson(tab)
+  begin_lesson(tab, questions: 12)
   regular.sit(tab)
   expect regular.paired.size == 24
 }
@@ -212,7 +182,7 @@ test "two tabs that sit lessons at the same time share no specimen, even when fe
   tabs = [open_tab("/"), open_tab("/")]
   var regular = Regular {}
   regular.use_up(tabs[0], 110)
-  for tab in tabs { _ = begin_short_lesson(tab) }
+  for tab in tabs { begin_lesson(tab, questions: 12) }
   while tabs.any(tab => tab.count(css(".stage")) == 1) {
     for tab in tabs.filter(open => open.count(css(".stage")) == 1) {
       tab.store(:local, "recent", none)
@@ -230,7 +200,7 @@ test "two tabs that sit lessons at the same time share no specimen, even when fe
 
 test "a lesson stops to say so, if another tab has used up the collection since it began" {
   set_time_limit(120s)
-  var pupil = begin()
+  var pupil = begin_lesson(open_tab("/"))
   tab = pupil.tab
   pupil.sit(2, (_, _) => true)
   tab.store(:local, "seen", json.encode(all_but([])))
@@ -258,7 +228,7 @@ test "when storage is full, the count still starts afresh, and lasts until a rel
   tab = open_tab("/")
   tab.store(:local, "seen", json.encode(all_but([])))
   tab.set_storage_full(true)
-  _ = begin_short_lesson(tab)
+  begin_lesson(tab, questions: 12)
   tab.click("Carry on")
   var regular = Regular {}
   for _ in 0..4 {
@@ -273,7 +243,7 @@ test "when storage is full, the count still starts afresh, and lasts until a rel
 test "a cousin is counted before its question comes, so that no other tab can use it meanwhile" {
   set_time_limit(120s)
   tab = open_tab("/")
-  _ = begin_short_lesson(tab)
+  begin_lesson(tab, questions: 12)
   var regular = Regular {}
   while tab.count(css(".stage")) == 1 {
     saved = json.decode<Seen>(tab.stored(:local, "seen") else panic("nothing was counted"))
@@ -294,45 +264,29 @@ test "a tab that was frozen while another used up the collection finds that out 
   expect tab.is_visible(notice)
 }
 
-// This also checks the specimens that are never asked about.
-fn Regular.watch_anew(edit self, tab: BrowserTab) {
-  if tab.count(css(".study")) == 1 { expect not @seen.has(tab.name_of(css(".study .picture"))) }
-  @watch(tab)
-}
-
-// Takes a whole lesson, from the first screen and back to it.
-fn Regular.sit_anew(edit self, tab: BrowserTab, questions: Int) {
-  tab.click(css("strong", text: "{questions} questions"))
-  tab.click("Begin the lesson")
-  @studied = Set()
-  while tab.count(css(".stage")) == 1 { @watch_anew(tab) }
-  tab.click("Back to the start")
-}
-
 test "a tab whose count couldn't be saved avoids what another has shown since, and saves both" {
   set_time_limit(5m)
   first = open_tab("/")
   first.set_storage_full(true)
   var regular = Regular {}, other = Regular {}
-  regular.sit_anew(first, 12)
+  regular.take_lesson(first, 12)
   first.set_storage_full(false)
   second = open_tab("/")
-  for _ in 0..3 { other.sit_anew(second, 36) }
+  for _ in 0..3 { other.take_lesson(second, 36) }
 
   regular.seen.extend(other.seen.keys())
-  regular.sit_anew(first, 36)
+  regular.take_lesson(first, 36)
   for tab in [first, second] {
     tab.reload()
-    regular.sit_anew(tab, 12)
+    regular.take_lesson(tab, 12)
   }
 }
 
 // The descriptions of the specimens in the saved count, and of those whose family is on the list.
 fn saved_records(tab: BrowserTab) -> (Set<Text>, Set<Text>) {
-  count = json.decode<Seen>(tab.stored(:local, "seen") else json.encode(Seen()))
-  list = json.decode<Recent>(tab.stored(:local, "recent") else json.encode(Recent {}))
+  count = stored_count(tab)
   counted = all_families().flat_map(members_of).filter(specimen => count.has(specimen))
-  (Set.of(counted.map(describe)), Set.of(list.families.flat_map(members_of).map(describe)))
+  (Set.of(counted.map(describe)), Set.of(stored_families(tab).flat_map(members_of).map(describe)))
 }
 
 test "as storage fills and empties, two tabs avoid the saved count, and it gains all that they show" {
@@ -353,8 +307,8 @@ test "as storage fills and empties, two tabs avoid the saved count, and it gains
 
     var regular = Regular { seen: saved_records(tab).0 }
     regular.seen.extend(unsaved[at].keys())
-    _ = begin_short_lesson(tab)
-    for _ in 0..6 { regular.watch_anew(tab) }
+    begin_lesson(tab, questions: 12)
+    for _ in 0..6 { regular.watch(tab) }
     tab.click("Pause")
     tab.click("Leave the lesson")
     unsaved[at].extend(regular.studied.keys() + regular.paired.keys())
@@ -372,7 +326,7 @@ test "soon after there's room, an idle tab saves what it has shown" {
   tab = open_tab("/")
   tab.set_storage_full(true)
   var regular = Regular {}
-  regular.sit_anew(tab, 12)
+  regular.take_lesson(tab, 12)
   tab.set_storage_full(false)
   wait(1s)
   (counted, listed) = saved_records(tab)
@@ -385,9 +339,8 @@ test "counting afresh outlasts full storage, a reload and another tab's late sav
   tabs[0].store(:local, "seen", json.encode(all_but(families_of(:shell)[..40])))
   tabs[0].set_storage_full(true)
   var regular = Regular {}
-  regular.sit_anew(tabs[0], 12)
-  tabs[1].click(css("strong", text: "36 questions"))
-  tabs[1].click("Begin the lesson")
+  regular.take_lesson(tabs[0], 12)
+  begin_lesson(tabs[1], questions: 36)
   tabs[1].click("Carry on")
   tabs[1].reload()
   tabs[0].set_storage_full(false)
