@@ -256,17 +256,6 @@ test "two tabs that sit lessons at the same time both keep their cards" {
   for tab in tabs { expect tab.is_visible("All 2 lessons") }
 }
 
-test "a card is shown even when it can't be saved, and another lesson can follow it" {
-  set_time_limit(120s)
-  tab = open_tab("/")
-  tab.set_storage_full(true)
-  var pupil = begin_lesson(tab, questions: 12)
-  pupil.sit(12, (_, _) => true)
-  expect tab.texts(css(".score strong")) == ["12 of 12"]
-  tab.click("Take another lesson")
-  expect tab.name_of(css(".pips")) == "0 of 12 questions answered"
-}
-
 test "a specimen doesn't come back in a later lesson, even one that follows a reload" {
   set_time_limit(120s)
   tab = open_tab("/")

@@ -8,7 +8,7 @@ import ./rules/specimen { all_families, members_of }
 import ./testing/pupil { Pupil, begin_lesson }
 import ./testing/regular { Regular }
 import ./testing/steps { attributes_in, choose, saved_by }
-import ./testing/stored { stored_count, stored_families, tab_with_an_old_card }
+import ./testing/stored { tab_with_an_old_card }
 import ./words/names { describe }
 
 with test_tabs
@@ -223,23 +223,6 @@ test "a lesson stops to say so, if another tab has used up the collection since 
   expect tab.has_text(css(".score"), "of 24")
 }
 
-test "when storage is full, the count still starts afresh, and lasts until a reload" {
-  set_time_limit(120s)
-  tab = open_tab("/")
-  tab.store(:local, "seen", json.encode(all_but([])))
-  tab.set_storage_full(true)
-  begin_lesson(tab, questions: 12)
-  tab.click("Carry on")
-  var regular = Regular {}
-  for _ in 0..4 {
-    regular.sit(tab)
-    tab.store(:local, "recent", none)
-    tab.click("Take another lesson")
-  }
-
-  expect regular.paired.size == 96
-}
-
 test "a cousin is counted before its question comes, so that no other tab can use it meanwhile" {
   set_time_limit(120s)
   tab = open_tab("/")
@@ -262,88 +245,4 @@ test "a tab that was frozen while another used up the collection finds that out 
   tab.store(:local, "seen", json.encode(all_but([])), is_heard: false)
   if is_under_way { wait(3s) } else { tab.click("Begin the lesson") }
   expect tab.is_visible(notice)
-}
-
-test "a tab whose count couldn't be saved avoids what another has shown since, and saves both" {
-  set_time_limit(5m)
-  first = open_tab("/")
-  first.set_storage_full(true)
-  var regular = Regular {}, other = Regular {}
-  regular.take_lesson(first, 12)
-  first.set_storage_full(false)
-  second = open_tab("/")
-  for _ in 0..3 { other.take_lesson(second, 36) }
-
-  regular.seen.extend(other.seen.keys())
-  regular.take_lesson(first, 36)
-  for tab in [first, second] {
-    tab.reload()
-    regular.take_lesson(tab, 12)
-  }
-}
-
-// The descriptions of the specimens in the saved count, and of those whose family is on the list.
-fn saved_records(tab: BrowserTab) -> (Set<Text>, Set<Text>) {
-  count = stored_count(tab)
-  counted = all_families().flat_map(members_of).filter(specimen => count.has(specimen))
-  (Set.of(counted.map(describe)), Set.of(stored_families(tab).flat_map(members_of).map(describe)))
-}
-
-test "as storage fills and empties, two tabs avoid the saved count, and it gains all that they show" {
-  set_time_limit(5m)
-  var rng = random.new(each(0..3))
-  tabs = [open_tab("/"), open_tab("/")]
-
-  // What each tab has shown since there was last room, and what should be saved by now.
-  var unsaved = [Set<Text>(), Set<Text>()], due = Set<Text>()
-  for _ in 0..12 {
-    (is_full, at) = (rng.chance(0.5), rng.below(2))
-    tab = tabs[at]
-    tab.set_storage_full(is_full)
-    if rng.chance(0.2) {
-      tab.reload()
-      unsaved[at] = Set()
-    }
-
-    var regular = Regular { seen: saved_records(tab).0 }
-    regular.seen.extend(unsaved[at].keys())
-    begin_lesson(tab, questions: 12)
-    for _ in 0..6 { regular.watch(tab) }
-    tab.click("Pause")
-    tab.click("Leave the lesson")
-    unsaved[at].extend(regular.studied.keys() + regular.paired.keys())
-    if not is_full {
-      for edit shown in unsaved { due.extend(replace(edit shown, Set()).keys()) }
-    }
-
-    (counted, listed) = saved_records(tab)
-    expect due.keys().filter(words => not counted.has(words) or not listed.has(words)) == []
-  }
-}
-
-test "soon after there's room, an idle tab saves what it has shown" {
-  set_time_limit(120s)
-  tab = open_tab("/")
-  tab.set_storage_full(true)
-  var regular = Regular {}
-  regular.take_lesson(tab, 12)
-  tab.set_storage_full(false)
-  wait(1s)
-  (counted, listed) = saved_records(tab)
-  expect counted == regular.seen and regular.seen.keys().all(words => listed.has(words))
-}
-
-test "counting afresh outlasts full storage, a reload and another tab's late save" {
-  set_time_limit(120s)
-  tabs = [open_tab("/"), open_tab("/")]
-  tabs[0].store(:local, "seen", json.encode(all_but(families_of(:shell)[..40])))
-  tabs[0].set_storage_full(true)
-  var regular = Regular {}
-  regular.take_lesson(tabs[0], 12)
-  begin_lesson(tabs[1], questions: 36)
-  tabs[1].click("Carry on")
-  tabs[1].reload()
-  tabs[0].set_storage_full(false)
-  wait(1s)
-  expect saved_records(tabs[1]).0 == regular.seen
 }

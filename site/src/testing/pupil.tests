@@ -92,6 +92,14 @@ pub fn Pupil.sit(edit self, questions: Int, knows: fn(Int, Str) -> Bool) {
   }
 }
 
+// Gives this many answers, missing every fourth, and stops during the last one's feedback.
+pub fn Pupil.give(edit self, count: Int) {
+  for number in 1..=count {
+    if not @notes.is_empty() { wait(2s) }
+    @answer((_, _) => number % 4 != 0)
+  }
+}
+
 // Begins a lesson from the first screen. Without `questions`, its length is left as it was.
 pub fn begin_lesson(tab: BrowserTab, questions: Int? = none) -> ignorable Pupil {
   if questions is some(count) { tab.click(css("strong", text: "{count} questions")) }

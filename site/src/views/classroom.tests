@@ -9,14 +9,6 @@ import ../testing/stored { stored_cards }
 
 with test_tabs
 
-// Gives this many answers, missing every fourth, and stops during the last one's feedback.
-fn Pupil.give(edit self, count: Int) {
-  for number in 1..=count {
-    if not @notes.is_empty() { wait(2s) }
-    @answer((_, _) => number % 4 != 0)
-  }
-}
-
 fn offer_in(tab: BrowserTab) -> Text { tab.texts(css("#early-offer")).join("") }
 
 // The name, gap and mark of each question, on all the pages of "Every question".
@@ -245,15 +237,4 @@ test "a lesson that has run out of specimens can finish early, and nothing is co
   tab.click("Not now")
   tab.click("Finish early")
   expect score_in(tab) == "9 of 12" and tab.stored(:local, "seen") == spent
-}
-
-test "a card that's finished early opens even if storage is full" {
-  set_time_limit(120s)
-  tab = open_tab("/")
-  tab.set_storage_full(true)
-  var pupil = begin_lesson(tab, questions: 24)
-  pupil.give(12)
-  tab.click("Pause")
-  tab.click("Finish early")
-  expect score_in(tab) == "9 of 12"
 }

@@ -115,32 +115,6 @@ test "an empty file, a photograph and a file over 2 MB are refused, and change n
   expect says(tab, "1 new") and news_in(tab) == ""
 }
 
-test "when storage is full the page says so, and the old cards stay, even after the next save" {
-  cards = [3, 2, 1].map(day => card_on(day, day, 12))
-  tab = gradebook_with(cards)
-  tab.set_storage_full(true)
-
-  // Without a count, it's the cards' own save that fails.
-  seen: Seen? = if each(true, false) { all_but([]) } else { none }
-  choose(tab, file_of([4, 5, 6, 7, 8].map(day => card_on(day, day, 12)), seen: seen))
-  tab.click("Bring it in")
-  expect news_in(tab).contains("cards couldn't be saved")
-  expect news_in(tab).contains("specimens may return") == (seen is not none)
-  expect scores_in(tab) == ["3 of 12", "2 of 12", "1 of 12"]
-
-  if each(true, false) {
-    tab.reload()
-    tab.click("Open the gradebook")
-    expect scores_in(tab) == ["3 of 12", "2 of 12", "1 of 12"]
-  } else {
-    tab.set_storage_full(false)
-    tick(tab, [1])
-    tab.click("Remove these")
-    tab.click("Remove")
-    expect tab.stored(:local, "gradebook") == gradebook_text(cards[1..])
-  }
-}
-
 test "the count and the list gain the file's, even if no card is new" {
   cards = [card_on(1, 7, 12)]
   tab = gradebook_with(cards)
@@ -249,30 +223,6 @@ test "cards from the very ends of time come in, and open" {
   tab.click("Open the gradebook")
   expect scores_in(tab) == ["2 of 12", "1 of 12"]
   expect each_card_in(tab).all(screen => screen.contains("Report card"))
-}
-
-test "a card that full storage couldn't take goes into a file, and outlasts a merge that fails" {
-  set_time_limit(120s)
-  tab = gradebook_with([card_on(1, 7, 12)])
-  tab.set_storage_full(true)
-  tab.click("Back to the start")
-  var pupil = begin_lesson(tab, questions: 12)
-  pupil.sit(12, (_, _) => true)
-  tab.click("Back to the start")
-  tab.click("Open the gradebook")
-  expect json.decode<Backup>(saved_by(tab)).cards.size == 2
-
-  file = file_of([card_on(2, 8, 12)], seen: none)
-  choose(tab, file)
-  tab.click("Bring it in")
-  expect scores_in(tab).sorted() == ["12 of 12", "7 of 12"]
-
-  tab.set_storage_full(false)
-  choose(tab, file)
-  tab.click("Bring it in")
-  tab.reload()
-  tab.click("Open the gradebook")
-  expect scores_in(tab).sorted() == ["12 of 12", "7 of 12", "8 of 12"]
 }
 
 type Agreement = erase | remove_one | bring_in_known | bring_in_new

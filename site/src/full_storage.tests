@@ -1,4 +1,5 @@
-// Report cards that full storage couldn't take, in a browser with two tabs.
+// What's kept, and what the player is told, when the browser's storage is full. The cards come
+// first, then files, and then the count and the list of families.
 import json
 import random
 import test_tabs { BrowserTab, css, open_tab, wait }
@@ -6,10 +7,18 @@ import ./rules/backup { Backup }
 import ./rules/cabinet { one_of }
 import ./rules/card { Card }
 import ./rules/recent { Recent }
-import ./rules/samples { card_on, run_of_cards }
+import ./rules/samples { all_but, card_on, families_of, file_of, run_of_cards }
+import ./rules/seen { Seen }
+import ./rules/specimen { all_families, members_of }
 import ./testing/pupil { begin_lesson }
-import ./testing/steps { choose, dates_in, saved_by, tick }
-import ./testing/stored { store_cards, stored_cards, tab_with }
+import ./testing/regular { Regular }
+import ./testing/steps {
+  choose, dates_in, gradebook_with, news_in, saved_by, score_in, scores_in, tick,
+}
+import ./testing/stored {
+  gradebook_text, store_cards, stored_cards, stored_count, stored_families, tab_with,
+}
+import ./words/names { describe }
 
 with test_tabs
 
@@ -73,6 +82,28 @@ fn tab_with_a_fourth_card_unsaved() -> BrowserTab {
   tab.click("Back to the start")
   tab.set_storage_full(false)
   tab
+}
+
+test "a card is shown even when it can't be saved, and another lesson can follow it" {
+  set_time_limit(120s)
+  tab = open_tab("/")
+  tab.set_storage_full(true)
+  var pupil = begin_lesson(tab, questions: 12)
+  pupil.sit(12, (_, _) => true)
+  expect tab.texts(css(".score strong")) == ["12 of 12"]
+  tab.click("Take another lesson")
+  expect tab.name_of(css(".pips")) == "0 of 12 questions answered"
+}
+
+test "a card that's finished early opens even if storage is full" {
+  set_time_limit(120s)
+  tab = open_tab("/")
+  tab.set_storage_full(true)
+  var pupil = begin_lesson(tab, questions: 24)
+  pupil.give(12)
+  tab.click("Pause")
+  tab.click("Finish early")
+  expect score_in(tab) == "9 of 12"
 }
 
 test "once there's room, the next card saves the unsaved one, beside another tab's" {
@@ -258,4 +289,155 @@ test "whatever two tabs do as storage fills and empties, each lists what's saved
       expect listed_dates(tab).sorted() == (model.saved + model.unsaved[index]).sorted()
     }
   }
+}
+
+test "when storage is full the page says so, and the old cards stay, even after the next save" {
+  cards = three_cards()
+  tab = gradebook_with(cards)
+  tab.set_storage_full(true)
+
+  // Without a count, it's the cards' own save that fails.
+  seen: Seen? = if each(true, false) { all_but([]) } else { none }
+  choose(tab, file_of([4, 5, 6, 7, 8].map(day => card_on(day, day, 12)), seen: seen))
+  tab.click("Bring it in")
+  expect news_in(tab).contains("cards couldn't be saved")
+  expect news_in(tab).contains("specimens may return") == (seen is not none)
+  expect scores_in(tab) == ["3 of 12", "2 of 12", "1 of 12"]
+
+  if each(true, false) {
+    tab.reload()
+    tab.click("Open the gradebook")
+    expect scores_in(tab) == ["3 of 12", "2 of 12", "1 of 12"]
+  } else {
+    tab.set_storage_full(false)
+    tick(tab, [1])
+    tab.click("Remove these")
+    tab.click("Remove")
+    expect tab.stored(:local, "gradebook") == gradebook_text(cards[1..])
+  }
+}
+
+test "a card that full storage couldn't take goes into a file, and outlasts a merge that fails" {
+  set_time_limit(120s)
+  tab = gradebook_with([card_on(1, 7, 12)])
+  tab.set_storage_full(true)
+  tab.click("Back to the start")
+  var pupil = begin_lesson(tab, questions: 12)
+  pupil.sit(12, (_, _) => true)
+  tab.click("Back to the start")
+  tab.click("Open the gradebook")
+  expect json.decode<Backup>(saved_by(tab)).cards.size == 2
+
+  file = file_of([card_on(2, 8, 12)], seen: none)
+  choose(tab, file)
+  tab.click("Bring it in")
+  expect scores_in(tab).sorted() == ["12 of 12", "7 of 12"]
+
+  tab.set_storage_full(false)
+  choose(tab, file)
+  tab.click("Bring it in")
+  tab.reload()
+  tab.click("Open the gradebook")
+  expect scores_in(tab).sorted() == ["12 of 12", "7 of 12", "8 of 12"]
+}
+
+test "when storage is full, the count still starts afresh, and lasts until a reload" {
+  set_time_limit(120s)
+  tab = open_tab("/")
+  tab.store(:local, "seen", json.encode(all_but([])))
+  tab.set_storage_full(true)
+  begin_lesson(tab, questions: 12)
+  tab.click("Carry on")
+  var regular = Regular {}
+  for _ in 0..4 {
+    regular.sit(tab)
+    tab.store(:local, "recent", none)
+    tab.click("Take another lesson")
+  }
+
+  expect regular.paired.size == 96
+}
+
+test "a tab whose count couldn't be saved avoids what another has shown since, and saves both" {
+  set_time_limit(5m)
+  first = open_tab("/")
+  first.set_storage_full(true)
+  var regular = Regular {}, other = Regular {}
+  regular.take_lesson(first, 12)
+  first.set_storage_full(false)
+  second = open_tab("/")
+  for _ in 0..3 { other.take_lesson(second, 36) }
+
+  regular.seen.extend(other.seen.keys())
+  regular.take_lesson(first, 36)
+  for tab in [first, second] {
+    tab.reload()
+    regular.take_lesson(tab, 12)
+  }
+}
+
+// The descriptions of the specimens in the saved count, and of those whose family is on the list.
+fn saved_records(tab: BrowserTab) -> (Set<Text>, Set<Text>) {
+  count = stored_count(tab)
+  counted = all_families().flat_map(members_of).filter(specimen => count.has(specimen))
+  (Set.of(counted.map(describe)), Set.of(stored_families(tab).flat_map(members_of).map(describe)))
+}
+
+test "as storage fills and empties, two tabs avoid the saved count, and it gains all that they show" {
+  set_time_limit(5m)
+  var rng = random.new(each(0..3))
+  tabs = [open_tab("/"), open_tab("/")]
+
+  // What each tab has shown since there was last room, and what should be saved by now.
+  var unsaved = [Set<Text>(), Set<Text>()], due = Set<Text>()
+  for _ in 0..12 {
+    (is_full, at) = (rng.chance(0.5), rng.below(2))
+    tab = tabs[at]
+    tab.set_storage_full(is_full)
+    if rng.chance(0.2) {
+      tab.reload()
+      unsaved[at] = Set()
+    }
+
+    var regular = Regular { seen: saved_records(tab).0 }
+    regular.seen.extend(unsaved[at].keys())
+    begin_lesson(tab, questions: 12)
+    for _ in 0..6 { regular.watch(tab) }
+    tab.click("Pause")
+    tab.click("Leave the lesson")
+    unsaved[at].extend(regular.studied.keys() + regular.paired.keys())
+    if not is_full {
+      for edit shown in unsaved { due.extend(replace(edit shown, Set()).keys()) }
+    }
+
+    (counted, listed) = saved_records(tab)
+    expect due.keys().filter(words => not counted.has(words) or not listed.has(words)) == []
+  }
+}
+
+test "soon after there's room, an idle tab saves what it has shown" {
+  set_time_limit(120s)
+  tab = open_tab("/")
+  tab.set_storage_full(true)
+  var regular = Regular {}
+  regular.take_lesson(tab, 12)
+  tab.set_storage_full(false)
+  wait(1s)
+  (counted, listed) = saved_records(tab)
+  expect counted == regular.seen and regular.seen.keys().all(words => listed.has(words))
+}
+
+test "counting afresh outlasts full storage, a reload and another tab's late save" {
+  set_time_limit(120s)
+  tabs = [open_tab("/"), open_tab("/")]
+  tabs[0].store(:local, "seen", json.encode(all_but(families_of(:shell)[..40])))
+  tabs[0].set_storage_full(true)
+  var regular = Regular {}
+  regular.take_lesson(tabs[0], 12)
+  begin_lesson(tabs[1], questions: 36)
+  tabs[1].click("Carry on")
+  tabs[1].reload()
+  tabs[0].set_storage_full(false)
+  wait(1s)
+  expect saved_records(tabs[1]).0 == regular.seen
 }
