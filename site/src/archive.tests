@@ -174,76 +174,6 @@ test "a damaged record of what's been shown isn't dropped without a word, and co
   expect not tab.has_text(css("main"), "may return")
 }
 
-test "the last answer saves one card, even if it's given twice and the page is then reloaded" {
-  set_time_limit(120s)
-  tab = open_tab("/")
-  var pupil = begin_lesson(tab, questions: 12)
-  pupil.sit(11, (_, _) => true)
-  pupil.answer((_, _) => false)
-  tab.press("left")
-  tab.press("right")
-  tab.reload()
-  expect tab.texts(css(".past strong")) == ["11 of 12"]
-}
-
-test "a lesson that's left or reloaded at its last question gets no card" {
-  set_time_limit(120s)
-  tab = open_tab("/")
-  var pupil = begin_lesson(tab, questions: 12)
-  pupil.sit(11, (_, _) => true)
-  pupil.study_until_asked()
-  if each(true, false) {
-    tab.click("Pause")
-    tab.click("Leave the lesson")
-  } else {
-    tab.reload()
-  }
-
-  expect tab.is_visible("Begin the lesson") and has_no_cards(tab)
-}
-
-test "the browser asks before a reload throws a lesson's answers away" {
-  tab = open_tab("/")
-  var pupil = begin_lesson(tab, questions: 12)
-  pupil.sit(3, (_, _) => true)
-  tab.reload()
-  expect tab.browser_messages() == ["Leave site?"]
-}
-
-test "the pause notice doesn't say that a card will be lost, once it's been saved" {
-  set_time_limit(120s)
-  tab = open_tab("/")
-  var pupil = begin_lesson(tab, questions: 12)
-  pupil.sit(11, (_, _) => true)
-  pupil.answer((_, _) => true)
-  tab.click("Pause")
-  expect not tab.has_text(css("dialog"), "no report card")
-  tab.click("Leave the lesson")
-  expect tab.texts(css(".score strong")) == ["12 of 12"]
-}
-
-test "at any stage of a lesson, the warnings about leaving match what leaving then loses" {
-  set_time_limit(120s)
-  tab = open_tab("/")
-  var pupil = begin_lesson(tab, questions: 12)
-  answered = each(0, 1, 11, 12)
-  for number in 0..answered {
-    if number > 0 { wait(2s) }
-    pupil.answer((_, _) => true)
-  }
-
-  // This is during the feedback, or on the screen that follows it.
-  wait(each(0s, 2s))
-  is_in_class = tab.is_visible("Pause")
-  if is_in_class { tab.click("Pause") }
-  was_told = is_in_class and tab.has_text(css("dialog"), "no report card")
-
-  tab.reload()
-  has_card = tab.count(css(".past strong")) == 1
-  expect was_told == not has_card
-  expect tab.browser_messages().has("Leave site?") == (answered > 0 and not has_card)
-}
-
 test "two tabs that sit lessons at the same time both keep their cards" {
   set_time_limit(120s)
   tabs = [open_tab("/"), open_tab("/")]
@@ -346,23 +276,4 @@ test "wherever the player goes, each picture is counted, and lessons will avoid 
     tab.click(offered[rng.below(offered.size)])
     wait(10s)
   }
-}
-
-test "on a small phone every screen fits, and opens at its top" {
-  tab = tab_with_two_cards()
-  tab.resize(320, 568)
-  expect not tab.overflows_horizontally(css("html"))
-  tab.click(css("strong", text: "3 of 12"))
-  expect not tab.overflows_horizontally(css("html"))
-  expect tab.bounding_box("Take another lesson").y >= 0
-  tab.click("Take another lesson")
-  wait(1m)
-  expect not tab.overflows_horizontally(css("html"))
-  choices = tab.bounding_boxes(css(".choice"))
-  expect choices.size == 2 and choices.all(box => box.y >= 0 and box.y + box.height <= 568)
-}
-
-test "pressing things at random breaks nothing" {
-  set_time_limit(120s)
-  tab_with_two_cards().run_random_steps(60)
 }

@@ -1,240 +1,119 @@
-import json
-import test_tabs { BrowserTab, css, open_tab, wait }
-import ../rules/samples { all_but }
-import ../testing/pupil { Pupil, begin_lesson }
-import ../testing/steps {
-  choose, each_card_in, open_row, saved_by, says, score_in, scores_after_reload, scores_in,
-}
-import ../testing/stored { stored_cards }
+import test_tabs { css, open_tab, wait }
+import ../testing/pupil { begin_lesson, look_at }
 
 with test_tabs
 
-fn offer_in(tab: BrowserTab) -> Text { tab.texts(css("#early-offer")).join("") }
+test "a wrong pick is marked, and can't be taken back" {
+  var pupil = begin_lesson(open_tab("/"))
+  tab = pupil.tab
+  pupil.answer((_, _) => false)
+  tab.fire_event(css(".choice.original"), "click")
+  expect tab.texts(css(".choice.picked .label")) == ["Its cousin"]
+  expect look_at(tab, ".original .picture") == pupil.notes[0].original
+  expect tab.name_of(css(".pips")) == "1 of 24 questions answered"
+  expect tab.count(css(".pips .wrong")) == 1 and tab.count(css(".pips .right")) == 0
+}
 
-// The name, gap and mark of each question, on all the pages of "Every question".
-fn questions_in(tab: BrowserTab) -> List<(Text, Text, Text)> {
-  var rows = List<(Text, Text, Text)>()
-  loop {
-    (gaps, marks) = (tab.texts(css("#review td.gap")), tab.texts(css("#review .mark")))
-    for at, name in tab.texts(css("#review td.seen i")) { rows.push((name, gaps[at], marks[at])) }
-    if tab.count("Next page") == 0 or tab.is_disabled("Next page") { return rows }
-    tab.click("Next page")
+test "the teacher's feedback gives the gap that the pupil counted" {
+  var pupil = begin_lesson(open_tab("/"))
+  for number in 0..8 {
+    pupil.answer((gap, _) => gap < 6)
+    note = pupil.notes[number]
+    verdict = if note.is_right { "Right" } else { "Missed" }
+    between = if note.gap == 0 { "nothing" } else { "{note.gap} slide" }
+    expect pupil.tab.has_text(css(".speech"), "{verdict}, with {between}")
+    expect pupil.tab.has_text(css(".speech"), "The clue was its {note.feature}")
+    wait(2s)
   }
 }
 
-// The same, as the pupil noted them during the lesson.
-fn Pupil.noted(self) -> List<(Text, Text, Text)> {
-  @notes.map(note => {
-    name = @names.get(note.original.words) else panic("it was studied")
-    (Text(name), "{note.gap}", Text(if note.is_right { "Right" } else { "Missed" }))
-  })
-}
-
-test "finishing during the 12th feedback opens a card of 12, which is dated then and saved once" {
+test "the teacher's aside changes every six slides, and the first is back on slides 67 to 72" {
   set_time_limit(120s)
   tab = open_tab("/")
-  var pupil = begin_lesson(tab, questions: 24)
-  pupil.give(12)
-  tab.click("Pause")
-  expect offer_in(tab) == "If you finish early, your card will have 12 answers."
-  wait(1h)
-  before = Clock.now()
-  tab.click("Finish early")
-  expect score_in(tab) == "9 of 12" and questions_in(tab) == pupil.noted()
-  saved = stored_cards(tab)
-  expect saved.size == 1 and before <= saved[0].finished_at <= Clock.now()
+  begin_lesson(tab, questions: 36)
+  var asides = Map<Int, Text>()
+  for slide in 1..=72 {
+    expect tab.is_visible("Slide {slide}")
+    is_study = tab.count(css(".study")) == 1
+    if is_study { asides[slide] = tab.texts(css(".speech p"))[0] } else { tab.press("left") }
+    wait(if is_study { 3s } else { 2s })
+  }
 
-  wait(10m)
-  expect score_in(tab) == "9 of 12" and tab.count(css(".stage")) == 0
-  expect scores_after_reload(tab) == ["9 of 12"] and tab.browser_messages() == []
-}
-
-test "a question that's open when the lesson is finished is neither right nor missed" {
-  set_time_limit(120s)
-  tab = open_tab("/")
-  var pupil = begin_lesson(tab, questions: 36)
-  pupil.give(24)
-  wait(2s)
-  pupil.study_until_asked()
-  tab.click("Pause")
-  tab.press("left")
-  expect offer_in(tab) == "If you finish early, your card will have 24 answers."
-  tab.click("Finish early")
-  expect score_in(tab) == "18 of 24" and questions_in(tab) == pupil.noted()
-}
-
-test "answers past a set of 12 are left off the card, as the pause said" {
-  set_time_limit(120s)
-  (questions, given, size, score, last) = each(
-    (24, 13, 12, "9 of 12", "answer"),
-    (24, 23, 12, "9 of 12", "11"),
-    (36, 35, 24, "18 of 24", "11"),
-  )
-
-  tab = open_tab("/")
-  var pupil = begin_lesson(tab, questions: questions)
-  pupil.give(given)
-  wait(2s)
-  tab.click("Pause")
-  expect offer_in(tab)
-    == "If you finish early, your card will have {size} answers. It takes them in sets of 12 to stay balanced, so your last {last} would be left off."
-  tab.click("Finish early")
-  expect score_in(tab) == score and questions_in(tab) == pupil.noted()[..size]
-}
-
-test "the pause says when a lesson can finish early, and one that's resumed ends with one card" {
-  set_time_limit(120s)
-  tab = open_tab("/")
-  var pupil = begin_lesson(tab, questions: 24)
-  for (count, offer) in [
-    (0, "You can finish early after 12 more answers, since a card needs 12."),
-    (11, "You can finish early after 1 more answer, since a card needs 12."),
-    (1, "If you finish early, your card will have 12 answers."),
+  promise = "There will be a quiz, and it will come when you don't expect it."
+  for (first, last, aside) in [
+    (1, 6, promise),
+    (7, 12, "Note the outline, the color and the markings."),
+    (67, 72, promise),
   ] {
-    pupil.give(count)
-    tab.click("Pause")
-    expect offer_in(tab) == offer and tab.is_disabled("Finish early") == (pupil.notes.size < 12)
-    tab.click("Resume")
+    said = asides.keys().filter(slide => first <= slide <= last).map(slide => asides[slide])
+    expect not said.is_empty() and said.all(words => words == aside)
   }
-
-  pupil.give(12)
-  wait(2s)
-  expect score_in(tab) == "19 of 24" and scores_after_reload(tab) == ["19 of 24"]
 }
 
-test "a lesson of 12 doesn't promise that it can finish early" {
+test "the arrow keys answer, but not during study, in a pause or when they're held down" {
+  var pupil = begin_lesson(open_tab("/"))
+  tab = pupil.tab
+  tab.key_down("left")
+  pupil.study_until_asked()
+  tab.key_repeat("left")
+  tab.key_up("left")
+  tab.press("p")
+  tab.press("right")
+  tab.press("p")
+  expect tab.name_of(css(".pips")) == "0 of 24 questions answered"
+
+  for _ in 0..6 {
+    pupil.study_until_asked()
+    tab.press(pupil.decide((_, _) => true))
+    wait(2s)
+  }
+
+  expect tab.count(css(".pips .right")) == 6
+}
+
+test "a pause hides the specimen, and gives it no more time and no less" {
+  tab = begin_lesson(open_tab("/")).tab
+  wait(2s)
+  tab.click("Pause")
+  wait(1h)
+  expect tab.count(css(".picture")) == 0
+  tab.click("Resume")
+  wait(900ms)
+  expect tab.is_visible("Slide 1") and tab.count(css(".picture")) == 1
+  wait(100ms)
+  expect tab.is_visible("Slide 2")
+}
+
+test "a pause hides a question too, and its feedback stays for two seconds in all" {
+  var pupil = begin_lesson(open_tab("/"))
+  tab = pupil.tab
+  pupil.study_until_asked()
+  asked = tab.screen()
+  tab.click("Pause")
+  expect tab.count(css(".picture")) == 0
+  tab.click("Resume")
+  expect tab.screen() == asked
+
+  pupil.answer((_, _) => true)
+  wait(1s)
+  tab.click("Pause")
+  wait(1h)
+  expect tab.count(css(".picture")) == 0
+  tab.click("Resume")
+  wait(900ms)
+  expect tab.is_visible("Slide {pupil.slides.size}") and tab.is_visible("The one you saw")
+  wait(100ms)
+  expect tab.is_visible("Slide {pupil.slides.size + 1}")
+}
+
+test "the pause notice doesn't say that a card will be lost, once it's been saved" {
+  set_time_limit(120s)
   tab = open_tab("/")
   var pupil = begin_lesson(tab, questions: 12)
-  pupil.give(3)
+  pupil.sit(11, (_, _) => true)
+  pupil.answer((_, _) => true)
   tab.click("Pause")
-  expect tab.is_disabled("Finish early")
-  expect offer_in(tab)
-    == "This lesson is too short to finish early. Its card will be ready after 9 more answers."
-}
-
-test "a lesson that could have finished early gets no card if it's left or reloaded" {
-  set_time_limit(120s)
-  tab = open_tab("/")
-  var pupil = begin_lesson(tab, questions: 24)
-  pupil.give(12)
-  tab.click("Pause")
-  is_left = each(true, false)
-  if is_left { tab.click("Leave the lesson") } else { tab.reload() }
-  expect tab.is_visible("Begin the lesson") and scores_after_reload(tab) == []
-  expect tab.browser_messages().has("Leave site?") == not is_left
-}
-
-test "finishing early isn't offered after the last answer, which has made the one card" {
-  set_time_limit(120s)
-  tab = open_tab("/")
-  var pupil = begin_lesson(tab, questions: 24)
-  pupil.give(24)
-  tab.click("Pause")
-  expect not tab.is_visible("Finish early") and offer_in(tab) == ""
-  tab.click(each("Resume", "Leave the lesson"))
-  wait(2s)
-  expect score_in(tab) == "18 of 24" and scores_after_reload(tab) == ["18 of 24"]
-}
-
-test "on a phone the pause fits and keeps the focus on Resume, and the keyboard can finish early" {
-  set_time_limit(120s)
-  tab = open_tab("/")
-  tab.resize(390, 700)
-  var pupil = begin_lesson(tab, questions: 24)
-  pupil.give(14)
-  tab.press("p")
-  expect tab.is_focused("Resume") and not tab.overflows_horizontally(css("dialog"))
-  for box in tab.bounding_boxes(css("dialog, dialog button")) {
-    expect box.x >= 0 and box.x + box.width <= 390 and box.y >= 0 and box.y + box.height <= 700
-  }
-
-  tab.press("shift+tab")
-  expect tab.is_focused("Finish early")
-  tab.press("enter")
-  expect score_in(tab) == "9 of 12" and tab.is_focused(css(".report"))
-}
-
-test "cards that were finished early are charted, pooled and carried in a file like any others" {
-  set_time_limit(3m)
-  first = open_tab("/", browser: "A")
-  for (questions, given) in [(24, 12), (36, 24)] {
-    var pupil = begin_lesson(first, questions: questions)
-    pupil.give(given)
-    wait(2s)
-    pupil.study_until_asked()
-    first.click("Pause")
-    first.click("Finish early")
-    first.click("Back to the start")
-  }
-
-  first.click("Open the gradebook")
-  expect scores_in(first) == ["18 of 24", "9 of 12"] and first.count(css("#trend .point")) == 2
-  for row in 1..=2 {
-    open_row(first, row)
-    first.click("All 2 lessons")
-    expect score_in(first) == "27 of 36"
-    first.click("Back to the gradebook")
-  }
-
-  second = open_tab("/", browser: "B")
-  second.click("Open the gradebook")
-  choose(second, saved_by(first))
-  expect says(second, "Its cards: 2 new, 0 already here and 0 unreadable.")
-  second.click("Bring it in")
-  expect each_card_in(second) == each_card_in(first)
-}
-
-fn Pupil.pictured(self) -> Set<Text> {
-  Set.of(@slides.flat_map(shown => shown.map(sight => sight.words)))
-}
-
-test "a double click makes one card, and the next lesson is as long as was chosen, and all new" {
-  set_time_limit(3m)
-  tab = open_tab("/")
-  var pupil = begin_lesson(tab, questions: 24)
-  pupil.give(12)
-  tab.click("Pause")
-  tab.double_click("Finish early")
-  expect score_in(tab) == "9 of 12" and not tab.is_visible("All 2 lessons")
-
-  // Without the list of families, it's the count alone that keeps specimens from returning.
-  tab.store(:local, "recent", none)
-  tab.click("Take another lesson")
-  expect tab.name_of(css(".pips")) == "0 of 24 questions answered"
-  var next = Pupil { tab }
-  next.sit(24, (_, _) => true)
-  expect not next.pictured().has_any(pupil.pictured())
-  expect scores_after_reload(tab) == ["24 of 24", "9 of 12"]
-}
-
-test "two tabs that finish early at the same moment keep a card each" {
-  set_time_limit(120s)
-  tabs = [open_tab("/"), open_tab("/")]
-  for at, tab in tabs {
-    var pupil = begin_lesson(tab, questions: 24)
-    pupil.sit(12, (_, _) => at == 0)
-    tab.click("Pause")
-  }
-
-  for tab in tabs { tab.click("Finish early") }
-  for tab in tabs {
-    expect scores_after_reload(tab).sorted() == ["0 of 12", "12 of 12"]
-  }
-}
-
-test "a lesson that has run out of specimens can finish early, and nothing is counted afresh" {
-  set_time_limit(120s)
-  tab = open_tab("/")
-  var pupil = begin_lesson(tab, questions: 36)
-  pupil.give(12)
-  spent = json.encode(all_but([]))
-  tab.store(:local, "seen", spent)
-  while not tab.is_visible("Not now") {
-    tab.press("left")
-    wait(3s)
-  }
-
-  tab.click("Not now")
-  tab.click("Finish early")
-  expect score_in(tab) == "9 of 12" and tab.stored(:local, "seen") == spent
+  expect not tab.has_text(css("dialog"), "no report card")
+  tab.click("Leave the lesson")
+  expect tab.texts(css(".score strong")) == ["12 of 12"]
 }

@@ -62,3 +62,14 @@ test "the pick reveals which of the pair is which" {
   expect tab.count(css(".picked")) == 1 and tab.count(css(".picked.{side}")) == 1
   expect (tab.count(css(".picked.original")) == 1) == is_right
 }
+
+test "a pair is painted differently just when it differs in color" {
+  set_time_limit(120s)
+  var pupil = begin_lesson(open_tab("/"))
+  for number in 0..12 {
+    pupil.answer((_, _) => true)
+    paints = ["left", "right"].map(side => pupil.tab.attribute(css(".{side} .picture"), "style"))
+    expect (paints[0] != paints[1]) == (pupil.notes[number].feature == "color")
+    wait(2s)
+  }
+}
