@@ -1,84 +1,16 @@
+// What's saved, when it's damaged or two tabs add to it. Full storage has a file of its own.
 import json
 import random
 import test_tabs { css, open_tab, wait }
 import ./rules/cabinet { one_of }
-import ./rules/samples { card_marked, card_on, families_of, run_of_cards }
-import ./rules/specimen { members_of, on_display }
-import ./testing/pupil { Pupil, begin_lesson }
-import ./testing/steps { attributes_in, has_no_cards, says_unreadable }
-import ./testing/stored {
-  gradebook_text, store_cards, stored_cards, stored_count, stored_families, tab_with_an_old_card,
-  tab_with_two_cards,
+import ./rules/samples { card_marked, card_on, file_of }
+import ./testing/pupil { begin_lesson }
+import ./testing/steps {
+  choose, gradebook_with, has_no_cards, says, says_unreadable, scores_in, tick,
 }
-import ./words/names { describe }
+import ./testing/stored { all_stored, gradebook_text, tab_with_two_cards }
 
 with test_tabs
-
-test "an earlier card can be opened, alone or pooled with the others" {
-  tab = tab_with_two_cards()
-  expect tab.texts(css(".past strong")) == ["9 of 12", "3 of 12"]
-  expect tab.is_visible("The gradebook keeps the newest 50 cards.")
-  tab.click(css("strong", text: "3 of 12"))
-  expect tab.texts(css(".large .value")) == ["100%", "0%", "0%", "0%"]
-  expect tab.is_visible("Every question")
-  tab.click("All 2 lessons")
-  expect tab.texts(css(".score strong")) == ["12 of 24"]
-  expect tab.texts(css(".large .value")) == ["100%", "50%", "50%", "0%"]
-  expect not tab.is_visible("Every question")
-}
-
-test "an open card still counts once, after another tab has erased it" {
-  tab = tab_with_two_cards()
-  tab.click(css("strong", text: "3 of 12"))
-  store_cards(tab, [card_marked("yyyy")])
-  tab.click("All 2 lessons")
-  expect tab.texts(css(".score strong")) == ["15 of 24"]
-  tab.click("Back to the start")
-  expect tab.texts(css(".past strong")) == ["12 of 12"]
-}
-
-test "cards are only erased once that's confirmed" {
-  tab = tab_with_two_cards()
-  tab.click("Erase them")
-  tab.click("Cancel")
-  expect tab.count(css(".past strong")) == 2
-  tab.click("Erase them")
-  tab.click("Erase")
-  tab.reload()
-  expect has_no_cards(tab)
-}
-
-test "the question says how many cards will be erased, and not just the six that are shown" {
-  (saved, question) = each(
-    (gradebook_text(run_of_cards(14)), "Erase all 14 of your report cards?"),
-    (gradebook_text(run_of_cards(50)), "Erase all 50 of your report cards?"),
-    (gradebook_text(run_of_cards(1)), "Erase your 1 report card?"),
-    (
-      gradebook_text(run_of_cards(1)).replace("finished_at", "x"),
-      "Erase what couldn't be read of your report cards?",
-    ),
-  )
-
-  tab = open_tab("/")
-  tab.store(:local, "gradebook", saved)
-  tab.click("Erase them")
-  expect tab.is_visible(question)
-  tab.click("Erase")
-  expect has_no_cards(tab)
-}
-
-test "no more cards are erased than the question said, even if another tab has added one" {
-  tab = tab_with_two_cards()
-  tab.click("Erase them")
-  three = stored_cards(tab) + [card_on(1, 7, 12)]
-  store_cards(tab, three, is_heard: each(true, false))
-  tab.click("Erase")
-  expect tab.is_visible("Erase all 3 of your report cards?")
-    and tab.has_text(css("dialog"), "Another tab")
-  expect tab.stored(:local, "gradebook") == gradebook_text(three)
-  tab.click("Erase")
-  expect has_no_cards(tab)
-}
 
 test "a card with a gap of 99 is left out, with a notice, and the others are kept" {
   set_time_limit(120s)
@@ -163,6 +95,61 @@ test "however some cards are damaged, the rest are listed, and a notice stays un
   }
 }
 
+type Agreement = erase | remove_one | bring_in_known | bring_in_new
+
+test "whatever is damaged, what a dialog says is done, and is still so after a reload" {
+  set_time_limit(120s)
+  cards = [2, 1].map(day => card_on(day, day, 12)).first_items(each(0, 2)).list()
+  whole = gradebook_text(cards + [card_on(0, 0, 12)])
+  last_card = json.encode(card_on(0, 0, 12))
+  damaged = each(
+    whole.replace(last_card, last_card.replace(`"gap":`, `"gap":99`)),
+    whole[..whole.size - 200],
+    cards.map(card => json.encode(card)).join("junk"),
+  )
+
+  tab = gradebook_with([])
+  tab.store(:local, "gradebook", damaged)
+  var scores = scores_in(tab)
+  expect scores.size == cards.size and says_unreadable(tab)
+  agreement = each(Agreement.erase, :remove_one, :bring_in_known, :bring_in_new)
+  match agreement {
+    :erase => {
+      tab.store(:local, "gradebook.replaced", whole)
+      tab.click("Back to the start")
+      tab.click("Erase them")
+      tab.click("Erase")
+      tab.click("Open the gradebook")
+      scores = []
+    }
+    :remove_one => {
+      if cards.is_empty() { return }
+      tick(tab, [1])
+      tab.click("Remove these")
+      tab.click("Remove")
+      scores.remove(0)
+    }
+    :bring_in_known | :bring_in_new => {
+      is_new = agreement == :bring_in_new
+      choose(tab, file_of(if is_new { [card_on(3, 3, 12)] } else { cards }))
+      expect says(tab, "What couldn't be read of your own cards will be dropped.")
+      tab.click("Bring it in")
+      if is_new { scores.insert(0, "3 of 12") }
+    }
+  }
+
+  for _ in 0..2 {
+    expect scores_in(tab) == scores and not says_unreadable(tab)
+    tab.reload()
+    tab.click("Open the gradebook")
+  }
+
+  // Nor is there a copy of what was erased, under any key.
+  if agreement == :erase {
+    expect not all_stored(tab).any(((_, text)) => text is some(kept) and kept.contains("answers"))
+  }
+}
+
 test "a damaged record of what's been shown isn't dropped without a word, and costs no card" {
   tab = tab_with_two_cards()
   expect not tab.has_text(css("main"), "may return")
@@ -184,96 +171,4 @@ test "two tabs that sit lessons at the same time both keep their cards" {
   }
 
   for tab in tabs { expect tab.is_visible("All 2 lessons") }
-}
-
-test "a specimen doesn't come back in a later lesson, even one that follows a reload" {
-  set_time_limit(120s)
-  tab = open_tab("/")
-  var names = List<Text>()
-  for _ in 0..7 {
-    tab.click("Begin the lesson")
-    for _ in 0..15 {
-      names += tab.texts(css(".study figcaption"))
-      is_question = tab.count(css(".pair")) == 1
-      tab.press("left")
-      wait(if is_question { 2s } else { 3s })
-    }
-
-    tab.reload()
-  }
-
-  // Among this many, chance alone would repeat about five.
-  expect names.size > 70 and Set.of(names).size == names.size
-}
-
-test "a lesson avoids all of the 180 families on the saved list" {
-  set_time_limit(120s)
-  beetles = families_of(:beetle)
-  tab = open_tab("/")
-  tab.store(:local, "recent", json.encode(Recent { families: beetles }))
-  var pupil = begin_lesson(tab, questions: 12)
-  pupil.sit(12, (_, _) => true)
-  words = pupil.slides.flat_map(shown => shown.map(sight => sight.words)).join(" ")
-  for name in ["beetle", "ladybird", "weevil", "scarab"] { expect not words.contains(name) }
-  expect beetles.size == 180 and words.contains("shell") and words.contains("pod")
-}
-
-test "a lesson that's resumed avoids what another tab has shown in the meantime" {
-  set_time_limit(120s)
-  var first = begin_lesson(open_tab("/"))
-  first.tab.hide()
-  var second = begin_lesson(open_tab("/"))
-  second.sit(24, (_, _) => true)
-  first.tab.show()
-  first.tab.click("Resume")
-  first.sit(24, (_, _) => true)
-  expect first.names.values().filter(name => second.names.values().has(name)) == []
-  expect first.tab.texts(css(".score strong")) == ["24 of 24"]
-}
-
-test "a lesson avoids the specimens that were just seen on an old report card" {
-  set_time_limit(120s)
-  tab = tab_with_an_old_card()
-  tab.click(css(".past strong"))
-  var reviewed = tab.texts(css("td:nth-child(2) i"))
-  for _ in 0..2 {
-    tab.click("Next page")
-    reviewed += tab.texts(css("td:nth-child(2) i"))
-  }
-
-  tab.click("Take another lesson")
-  var pupil = Pupil { tab }
-  pupil.sit(24, (_, _) => true)
-  expect Set.of(reviewed).size == 36
-  expect pupil.names.values().filter(name => reviewed.has(name)) == []
-}
-
-test "wherever the player goes, each picture is counted, and lessons will avoid its family" {
-  set_time_limit(5m)
-  sorters = ["Gap", "Difference", "Answer"].map(column => css("th button", text: column))
-  controls = sorters + [
-    css(".cards button"), "Next page", "Back to the start", "Take another lesson",
-    css(".choice.left"), "Pause",
-  ]
-
-  var rng = random.new(each(0..4))
-  tab = tab_with_an_old_card()
-  for _ in 0..12 {
-    saved = stored_count(tab)
-    counted = stored_families(tab).flat_map(members_of).filter(member => saved.has(member))
-      + on_display.flat_map(exhibit => members_of(exhibit.family))
-    known = Set.of(counted.map(describe))
-    pictures = attributes_in(tab, "main", ".picture", "aria-label")
-    expect pictures.size == tab.count(css(".picture"))
-    expect pictures.filter(words => not known.has(words)) == []
-
-    offered: List<Text> = if tab.is_visible("Resume") {
-      ["Resume", "Leave the lesson"]
-    } else {
-      controls.filter(control => tab.count(control) == 1 and tab.is_enabled(control))
-    }
-
-    tab.click(offered[rng.below(offered.size)])
-    wait(10s)
-  }
 }

@@ -2,13 +2,14 @@
 import json
 import random
 import test_tabs { BrowserTab, css, open_tab, wait }
+import ./rules/recent { Recent }
 import ./rules/samples { all_but, families_of }
 import ./rules/seen { Seen }
-import ./rules/specimen { all_families, members_of }
+import ./rules/specimen { all_families, members_of, on_display }
 import ./testing/pupil { Pupil, begin_lesson }
 import ./testing/regular { Regular }
 import ./testing/steps { attributes_in, choose, saved_by }
-import ./testing/stored { tab_with_an_old_card }
+import ./testing/stored { stored_count, stored_families, tab_with_an_old_card }
 import ./words/names { describe }
 
 with test_tabs
@@ -245,4 +246,96 @@ test "a tab that was frozen while another used up the collection finds that out 
   tab.store(:local, "seen", json.encode(all_but([])), is_heard: false)
   if is_under_way { wait(3s) } else { tab.click("Begin the lesson") }
   expect tab.is_visible(notice)
+}
+
+test "a specimen doesn't come back in a later lesson, even one that follows a reload" {
+  set_time_limit(120s)
+  tab = open_tab("/")
+  var names = List<Text>()
+  for _ in 0..7 {
+    tab.click("Begin the lesson")
+    for _ in 0..15 {
+      names += tab.texts(css(".study figcaption"))
+      is_question = tab.count(css(".pair")) == 1
+      tab.press("left")
+      wait(if is_question { 2s } else { 3s })
+    }
+
+    tab.reload()
+  }
+
+  // Among this many, chance alone would repeat about five.
+  expect names.size > 70 and Set.of(names).size == names.size
+}
+
+test "a lesson avoids all of the 180 families on the saved list" {
+  set_time_limit(120s)
+  beetles = families_of(:beetle)
+  tab = open_tab("/")
+  tab.store(:local, "recent", json.encode(Recent { families: beetles }))
+  var pupil = begin_lesson(tab, questions: 12)
+  pupil.sit(12, (_, _) => true)
+  words = pupil.slides.flat_map(shown => shown.map(sight => sight.words)).join(" ")
+  for name in ["beetle", "ladybird", "weevil", "scarab"] { expect not words.contains(name) }
+  expect beetles.size == 180 and words.contains("shell") and words.contains("pod")
+}
+
+test "a lesson that's resumed avoids what another tab has shown in the meantime" {
+  set_time_limit(120s)
+  var first = begin_lesson(open_tab("/"))
+  first.tab.hide()
+  var second = begin_lesson(open_tab("/"))
+  second.sit(24, (_, _) => true)
+  first.tab.show()
+  first.tab.click("Resume")
+  first.sit(24, (_, _) => true)
+  expect first.names.values().filter(name => second.names.values().has(name)) == []
+  expect first.tab.texts(css(".score strong")) == ["24 of 24"]
+}
+
+test "a lesson avoids the specimens that were just seen on an old report card" {
+  set_time_limit(120s)
+  tab = tab_with_an_old_card()
+  tab.click(css(".past strong"))
+  var reviewed = tab.texts(css("td:nth-child(2) i"))
+  for _ in 0..2 {
+    tab.click("Next page")
+    reviewed += tab.texts(css("td:nth-child(2) i"))
+  }
+
+  tab.click("Take another lesson")
+  var pupil = Pupil { tab }
+  pupil.sit(24, (_, _) => true)
+  expect Set.of(reviewed).size == 36
+  expect pupil.names.values().filter(name => reviewed.has(name)) == []
+}
+
+test "wherever the player goes, each picture is counted, and lessons will avoid its family" {
+  set_time_limit(5m)
+  sorters = ["Gap", "Difference", "Answer"].map(column => css("th button", text: column))
+  controls = sorters + [
+    css(".cards button"), "Next page", "Back to the start", "Take another lesson",
+    css(".choice.left"), "Pause",
+  ]
+
+  var rng = random.new(each(0..4))
+  tab = tab_with_an_old_card()
+  for _ in 0..12 {
+    saved = stored_count(tab)
+    counted = stored_families(tab).flat_map(members_of).filter(member => saved.has(member))
+      + on_display.flat_map(exhibit => members_of(exhibit.family))
+    known = Set.of(counted.map(describe))
+    pictures = attributes_in(tab, "main", ".picture", "aria-label")
+    expect pictures.size == tab.count(css(".picture"))
+    expect pictures.filter(words => not known.has(words)) == []
+
+    offered: List<Text> = if tab.is_visible("Resume") {
+      ["Resume", "Leave the lesson"]
+    } else {
+      controls.filter(control => tab.count(control) == 1 and tab.is_enabled(control))
+    }
+
+    tab.click(offered[rng.below(offered.size)])
+    wait(10s)
+  }
 }

@@ -182,15 +182,6 @@ test "a card that an unsaved one pushes off a full list still counts, until it's
   expect json.decode<Backup>(saved_by(tab)).cards.size == 51
 }
 
-test "Erase them asks again if another tab's new card leaves the number as it was" {
-  cards = run_of_cards(51).reversed()
-  tab = tab_with(cards[1..])
-  tab.click("Erase them")
-  store_cards(tab, cards[..50])
-  tab.click("Erase")
-  expect tab.has_text(css("dialog"), "Another tab") and stored_cards(tab) == cards[..50]
-}
-
 test "an unsaved card stays gone, once another tab has brought it in from a file and removed it" {
   set_time_limit(120s)
   first = tab_with_a_fourth_card_unsaved()

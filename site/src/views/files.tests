@@ -6,8 +6,7 @@ import ../rules/samples { all_but, card_on, families_of, file_of, run_of_cards }
 import ../rules/seen { Seen }
 import ../testing/pupil { begin_lesson }
 import ../testing/steps {
-  choose, dates_in, days_in, each_card_in, gradebook_with, news_in, saved_by, says, says_unreadable,
-  scores_in, tick,
+  choose, dates_in, days_in, each_card_in, gradebook_with, news_in, saved_by, says, scores_in,
 }
 import ../testing/stored { all_stored, gradebook_text }
 
@@ -223,61 +222,6 @@ test "cards from the very ends of time come in, and open" {
   tab.click("Open the gradebook")
   expect scores_in(tab) == ["2 of 12", "1 of 12"]
   expect each_card_in(tab).all(screen => screen.contains("Report card"))
-}
-
-type Agreement = erase | remove_one | bring_in_known | bring_in_new
-
-test "whatever is damaged, what a dialog says is done, and is still so after a reload" {
-  set_time_limit(120s)
-  cards = [2, 1].map(day => card_on(day, day, 12)).first_items(each(0, 2)).list()
-  whole = gradebook_text(cards + [card_on(0, 0, 12)])
-  last_card = json.encode(card_on(0, 0, 12))
-  damaged = each(
-    whole.replace(last_card, last_card.replace(`"gap":`, `"gap":99`)),
-    whole[..whole.size - 200],
-    cards.map(card => json.encode(card)).join("junk"),
-  )
-
-  tab = gradebook_with([])
-  tab.store(:local, "gradebook", damaged)
-  var scores = scores_in(tab)
-  expect scores.size == cards.size and says_unreadable(tab)
-  agreement = each(Agreement.erase, :remove_one, :bring_in_known, :bring_in_new)
-  match agreement {
-    :erase => {
-      tab.store(:local, "gradebook.replaced", whole)
-      tab.click("Back to the start")
-      tab.click("Erase them")
-      tab.click("Erase")
-      tab.click("Open the gradebook")
-      scores = []
-    }
-    :remove_one => {
-      if cards.is_empty() { return }
-      tick(tab, [1])
-      tab.click("Remove these")
-      tab.click("Remove")
-      scores.remove(0)
-    }
-    :bring_in_known | :bring_in_new => {
-      is_new = agreement == :bring_in_new
-      choose(tab, file_of(if is_new { [card_on(3, 3, 12)] } else { cards }))
-      expect says(tab, "What couldn't be read of your own cards will be dropped.")
-      tab.click("Bring it in")
-      if is_new { scores.insert(0, "3 of 12") }
-    }
-  }
-
-  for _ in 0..2 {
-    expect scores_in(tab) == scores and not says_unreadable(tab)
-    tab.reload()
-    tab.click("Open the gradebook")
-  }
-
-  // Nor is there a copy of what was erased, under any key.
-  if agreement == :erase {
-    expect not all_stored(tab).any(((_, text)) => text is some(kept) and kept.contains("answers"))
-  }
 }
 
 test "a file brings back the cards that were erased, however often that's done" {

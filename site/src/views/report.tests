@@ -1,10 +1,10 @@
 import test_tabs { BrowserTab, css, open_tab }
 import ../rules/question { Band, Question }
-import ../rules/samples { card_on, marked }
+import ../rules/samples { card_marked, card_on, marked }
 import ../rules/specimen { Feature, Form, Specimen, all_families }
 import ../testing/pupil { Pupil, Sight, begin_lesson, difference, look_at }
 import ../testing/steps { attribute_of, attributes_in }
-import ../testing/stored { tab_with }
+import ../testing/stored { store_cards, tab_with, tab_with_two_cards }
 import ../words/names { latin_name }
 
 with test_tabs
@@ -281,6 +281,29 @@ test "whatever a tooltip on the card says, the keyboard can bring up in the same
   }
 
   expect tip_count > 0 and tip_count == tab.count(css("[data-tip]"))
+}
+
+test "an earlier card can be opened, alone or pooled with the others" {
+  tab = tab_with_two_cards()
+  expect tab.texts(css(".past strong")) == ["9 of 12", "3 of 12"]
+  expect tab.is_visible("The gradebook keeps the newest 50 cards.")
+  tab.click(css("strong", text: "3 of 12"))
+  expect tab.texts(css(".large .value")) == ["100%", "0%", "0%", "0%"]
+  expect tab.is_visible("Every question")
+  tab.click("All 2 lessons")
+  expect tab.texts(css(".score strong")) == ["12 of 24"]
+  expect tab.texts(css(".large .value")) == ["100%", "50%", "50%", "0%"]
+  expect not tab.is_visible("Every question")
+}
+
+test "an open card still counts once, after another tab has erased it" {
+  tab = tab_with_two_cards()
+  tab.click(css("strong", text: "3 of 12"))
+  store_cards(tab, [card_marked("yyyy")])
+  tab.click("All 2 lessons")
+  expect tab.texts(css(".score strong")) == ["15 of 24"]
+  tab.click("Back to the start")
+  expect tab.texts(css(".past strong")) == ["12 of 12"]
 }
 
 test "a lesson's card has its date, which a pool of all the lessons doesn't claim" {
